@@ -1,0 +1,3 @@
+# backazimuth
+
+Finds where an earthquake's P wave came from, in one borehole station's record.

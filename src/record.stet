@@ -1,0 +1,72 @@
+// Reads the sample file: a line such as `rate 100`, and then a line of three numbers per sample.
+
+// Sums and rotations of values up to this size still fit in a float.
+const max_value = 1e300
+
+// Samples per second.
+pub type Rate = F64 where it > 0.0 and it.is_finite()
+
+// What the sensor's three components read at one instant. Seen from the tip of `z`, `h2` is a
+// quarter turn clockwise from `h1`, as east is from north.
+pub data Reading { z: F64, h1: F64, h2: F64 }
+
+pub data Record { rate: Rate, readings: List<Reading> }
+
+pub table Problem | message: Str {
+  bad_rate        | "expected the samples per second, above 0, as in `rate 100`"
+  not_three       | "expected three numbers: Z, H1 and H2"
+  not_a_number    | "a value isn't a number from -1e300 to 1e300"
+}
+
+pub type BadRecord = bad_line(line_number: Int, problem: Problem) | no_samples
+
+pub BadRecord is Shown {
+  fn text(self) -> Text {
+    match self {
+      :bad_line(line_number, problem) => "line {line_number}: {problem.message}"
+      :no_samples => "the record has no samples"
+    }
+  }
+}
+
+// Takes a file a line at a time, so that its text needn't be held in memory.
+pub type Parser { line_number: Int, rate: Rate?, readings: List<Reading> }
+
+pub fn Parser.new() -> Parser { Parser { line_number: 0, rate: none, readings: [] } }
+
+pub fn Parser.add_line(edit self, line: [u8]) {
+  @line_number += 1
+  (content, _) = line.cut('#')
+  words = content.words().list()
+  if words.is_empty() { return }
+
+  {
+    if @rate is none { @rate = parse_rate(words) } else { @readings.push(parse_reading(words)) }
+  } catch problem {
+    fail BadRecord.bad_line(@line_number, problem)
+  }
+}
+
+pub fn Parser.finish(take self) -> Record {
+  rate = @rate else fail BadRecord.no_samples
+  if @readings.is_empty() { fail BadRecord.no_samples }
+  Record { rate, readings: take @readings }
+}
+
+fn parse_rate(words: [[u8]]) -> Rate {
+  [keyword, digits] = words else fail Problem.bad_rate
+  if keyword != "rate" { fail Problem.bad_rate }
+  number = digits.to_float() else fail Problem.bad_rate
+  Rate.of(number) else fail Problem.bad_rate
+}
+
+fn parse_reading(words: [[u8]]) -> Reading {
+  [z, h1, h2] = words else fail Problem.not_three
+  Reading { z: parse_value(z), h1: parse_value(h1), h2: parse_value(h2) }
+}
+
+fn parse_value(word: [u8]) -> F64 {
+  value = word.to_float() else fail Problem.not_a_number
+  if value.abs() > max_value { fail Problem.not_a_number }
+  value
+}
