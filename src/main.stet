@@ -1,20 +1,37 @@
-// backazimuth RECORD
+// backazimuth RECORD --pick SECONDS
 //
 // Only this module touches files and streams. The others work on plain values.
 import cli
 import io
 import system
+import ./analysis { Seconds }
 import ./record { Record }
+import ./report
+
+type MinSamples = Int where it >= 1, "has to be at least 1"
 
 // Finds where an earthquake's P wave came from, in one borehole station's record.
 data Options {
-  record: cli.FileOrDash,  // the sample file, or - for standard input
+  record: cli.FileOrDash,        // the sample file, or - for standard input
+  pick: F64,                     // when the P wave arrives, counted from the first sample
+  before: Seconds = 0.05,        // how long before the pick the window starts
+  after: Seconds = 0.5,          // how long after the pick it ends
+  min_samples: MinSamples = 10,  // refuse a window with fewer samples
 }
 
-Options is cli.Cli { record as "RECORD" }
+Options is cli.Cli {
+  record as "RECORD",
+  pick as "--pick SECONDS",
+  before as "--before SECONDS",
+  after as "--after SECONDS"
+}
+
+fn Options.settings(self) -> analysis.Settings {
+  analysis.Settings { pick: @pick, before: @before, after: @after, min_samples: @min_samples }
+}
 
 // The ways that a run can fail. Each one holds the message for the user.
-type Failure = bad_input(Text) | write_failed(Text)
+type Failure = refused(Text) | bad_input(Text) | write_failed(Text)
 
 fn read_record(file: cli.FileOrDash) -> Record {
   var parser = record.Parser.new()
@@ -24,8 +41,10 @@ fn read_record(file: cli.FileOrDash) -> Record {
 
 fn run(options: Options) {
   samples = read_record(options.record) catch e { fail Failure.bad_input("{e}") }
-  report = "{samples.readings.size} samples at {samples.rate} per second\n"
-  io.write_stdout(report) catch e { fail Failure.write_failed("the output is incomplete: {e}") }
+  found = analysis.analyze(samples, options.settings()) catch e { fail Failure.refused("{e}") }
+  io.write_stdout(report.text(found)) catch e {
+    fail Failure.write_failed("the output is incomplete: {e}")
+  }
 }
 
 // Prints the message on standard error, with any control characters escaped, and returns the code.
@@ -37,6 +56,7 @@ fn main() -> u8 {
   options = cli.read<Options>("backazimuth") catch e { return cli.report(e) }
   run(options) catch failure {
     return match failure {
+      :refused(message) => report_error(1, message)
       :bad_input(message) => report_error(2, message)
       :write_failed(message) => report_error(3, message)
     }
