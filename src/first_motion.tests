@@ -1,0 +1,43 @@
+fn vertical(heights: [F64]) -> List<Motion> {
+  heights.map(up => Motion { up, north: 0.0, east: 0.0 })
+}
+
+// Returns the delay and the height of the first motion, after noise whose level is 2.
+fn first_swing(heights: [F64], slack: Int) -> (Int, F64) {
+  first = measure(vertical([1.0, -2.0, 0.0, 1.0]), vertical(heights), slack)
+    else panic("there's enough noise")
+  (first.delay, first.peak.up)
+}
+
+test "the first motion is the top of the first swing, and not of the largest" {
+  expect first_swing([1.0, 5.0, 4.0, 6.0, 1.0, -90.0, 99.0], 0) == (3, 6.0)
+  expect first_swing([-3.0, -5.0, 0.0, -9.0, 90.0], 0) == (1, -5.0)
+}
+
+test "a weak first swing isn't passed over for a strong second one" {
+  expect first_swing([0.5, 1.0, 1.5, 0.5, -90.0], 2) == (2, 1.5)
+}
+
+test "noise just after an early pick is passed over, but only within the slack" {
+  expect first_swing([-1.0, -2.0, 7.0, 9.0, -9.0], 2) == (3, 9.0)
+  expect first_swing([-1.0, -2.0, 7.0, 9.0, -9.0], 1) == (1, -2.0)
+  expect first_swing([-3.0, 7.0, 9.0], 2) == (0, -3.0)
+}
+
+test "stillness isn't a swing" {
+  expect first_swing([0.0, 0.0, 0.0, -4.0, 5.0], 0) == (3, -4.0)
+  expect first_swing([0.0, 0.0, 0.0], 0) == (0, 0.0)
+}
+
+test "the noise and the first motion are measured from the noise's mean" {
+  rest = Motion { up: 1000.0, north: -50.0, east: 7.0 }
+  peak = Motion { up: -4.0, north: 1.0, east: 2.0 }
+  noise = vertical([1.0, -3.0, 0.0, 2.0]).map(sample => sample + rest)
+  expect measure(noise, [rest + peak], 0) == FirstMotion { rest, noise_level: 3.0, peak, delay: 0 }
+}
+
+test "fewer than two samples give no noise level" {
+  expect measure([], vertical([5.0]), 0) is none
+  expect measure(vertical([1.0]), vertical([5.0]), 0) is none
+  expect measure(vertical([1.0, 1.0]), vertical([5.0]), 0) is not none
+}
