@@ -1,0 +1,95 @@
+// Turns a line of motion into an incidence angle and two opposite back azimuths, and chooses
+// between them by the first motion. Angles are in whole tenths of a degree.
+import ./first_motion { FirstMotion }
+import ./motion { Motion }
+
+// Clockwise from north, from the station toward the source.
+pub type BackAzimuth = Int where 0 <= it <= 3599
+
+// From the vertical.
+pub type Incidence = Int where 0 <= it <= 900
+
+// The reasons for choosing neither candidate.
+pub table Doubt | message: Str {
+  noise_unknown | "the noise can't be measured from fewer than two samples before the pick"
+  below_noise   | "the first motion is smaller than the noise"
+  level         | "the motion is horizontal, so there's no up or down to go by"
+  contradicted  | "the first motion and the window's motion disagree about where the source is"
+}
+
+pub type Answer = chosen(BackAzimuth) | undecided(low: BackAzimuth, high: BackAzimuth, doubt: Doubt)
+
+pub data Direction { answer: Answer, incidence: Incidence }
+
+pub type StraightUp {}
+
+pub StraightUp is Shown {
+  fn text(self) -> Text { "the motion is vertical, so it has no back azimuth" }
+}
+
+fn to_tenths(radians: F64) -> Int {
+  (radians.to_degrees() * 10.0).round().to_int(-1800, 1800) else panic("it came from atan2")
+}
+
+// Rounding comes before wrapping, so that 359.96 degrees is 0 and not 3600.
+fn heading(toward: Motion) -> BackAzimuth {
+  to_tenths(toward.east.atan2(toward.north)).floor_mod(3600)
+}
+
+fn opposite(bearing: BackAzimuth) -> BackAzimuth { (bearing + 1800) % 3600 }
+
+fn incidence_of(axis: Motion) -> Incidence { to_tenths(axis.horizontal().atan2(axis.up.abs())) }
+
+// `ahead` is the heading of `axis`, which may point toward the source or away from it.
+fn choose(axis: Motion, ahead: BackAzimuth, incidence: Incidence, first: FirstMotion?) -> Answer {
+  // The source is never put on the side toward which the wave rises.
+  claim if result is :chosen(bearing) {
+    (axis.up < 0.0 and bearing == ahead) or (axis.up > 0.0 and (bearing - ahead).abs() == 1800)
+  }
+
+  // A first motion that's smaller than the noise, or can't be compared with it, decides nothing.
+  claim if first is some(seen) {
+    (result is :undecided(_, _, :below_noise)) == (seen.peak.up.abs() < seen.noise_level)
+  } else {
+    result is :undecided(_, _, :noise_unknown)
+  }
+
+  // Any other does decide, if it goes the same way along the axis as it does up or down.
+  claim if first is some(seen) and seen.peak.up.abs() >= seen.noise_level and incidence < 900 {
+    (result is :chosen(_)) == agrees(axis, seen.peak)
+  }
+
+  claim if result is :undecided(low, high, _) {
+    high == low + 1800 and (low == ahead or high == ahead)
+  }
+
+  seen = first else return both(ahead, :noise_unknown)
+  if seen.peak.up.abs() < seen.noise_level { return both(ahead, :below_noise) }
+  if incidence == 900 or seen.peak.up == 0.0 { return both(ahead, :level) }
+
+  // A P wave comes from below. So if the ground first rises, it's being pushed away from the
+  // source, and if it first sinks, it's being pulled toward it.
+  along = axis.dot(seen.peak)
+  toward_source = if seen.peak.up > 0.0 { -along } else { along }
+  if toward_source > 0.0 and axis.up < 0.0 { return :chosen(ahead) }
+  if toward_source < 0.0 and axis.up > 0.0 { return :chosen(opposite(ahead)) }
+  both(ahead, :contradicted)
+}
+
+// Whether the end of the axis that `peak` moves toward is its upper end if `peak` rises, and its
+// lower end if `peak` sinks.
+spec fn agrees(axis: Motion, peak: Motion) -> Bool {
+  rises = (axis.dot(peak) > 0.0 and axis.up > 0.0) or (axis.dot(peak) < 0.0 and axis.up < 0.0)
+  sinks = (axis.dot(peak) > 0.0 and axis.up < 0.0) or (axis.dot(peak) < 0.0 and axis.up > 0.0)
+  (peak.up > 0.0 and rises) or (peak.up < 0.0 and sinks)
+}
+
+fn both(ahead: BackAzimuth, doubt: Doubt) -> Answer {
+  :undecided(min(ahead, opposite(ahead)), max(ahead, opposite(ahead)), doubt)
+}
+
+pub fn resolve(axis: Motion, first: FirstMotion?) -> Direction {
+  incidence = incidence_of(axis)
+  if incidence == 0 { fail StraightUp {} }
+  Direction { answer: choose(axis, heading(axis), incidence, first), incidence }
+}

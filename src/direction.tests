@@ -1,0 +1,60 @@
+// Returns the way that a wave travels, which is up and away from its source.
+fn ray(back_azimuth_degrees: F64, incidence_degrees: F64) -> Motion {
+  (bearing, slope) = (back_azimuth_degrees.to_radians(), incidence_degrees.to_radians())
+  Motion {
+    up: slope.cos(),
+    north: -slope.sin() * bearing.cos(),
+    east: -slope.sin() * bearing.sin(),
+  }
+}
+
+fn first(peak: Motion, noise_level: F64) -> FirstMotion {
+  FirstMotion { rest: Motion { up: 0.0, north: 0.0, east: 0.0 }, noise_level, peak, delay: 0 }
+}
+
+test "a push and a pull both point at the source, from either end of the axis" {
+  (polarity, end) = (each(1.0, -1.0), each(1.0, -1.0))
+  for bearing in 0..3600 {
+    incidence = 1 + bearing % 899
+    travel = ray(F64(bearing) / 10.0, F64(incidence) / 10.0)
+    expect resolve(travel * end, first(travel * polarity, 0.0))
+      == Direction { answer: :chosen(bearing), incidence }
+  }
+}
+
+test "up and to the southwest means a source in the northeast" {
+  travel = Motion { up: 0.5.sqrt(), north: -0.5, east: -0.5 }
+  expect resolve(travel, first(travel, 0.1)) == Direction { answer: :chosen(450), incidence: 450 }
+}
+
+test "a bearing that rounds to a full turn is 0" {
+  (degrees, tenths) = each((359.94, 3599), (359.96, 0), (0.04, 0), (179.96, 1800), (180.04, 1800))
+  travel = ray(degrees, 30.0)
+  expect resolve(travel * each(1.0, -1.0), first(travel, 0.0)).answer == :chosen(tenths)
+}
+
+test "a first motion as large as the noise decides, and a smaller one doesn't" {
+  travel = ray(250.0, 30.0)
+  peak = travel * each(1.0, -1.0)
+  expect resolve(travel, first(peak, travel.up)).answer == :chosen(2500)
+  expect resolve(travel, first(peak, travel.up.nextafter(1.0))).answer
+    == :undecided(700, 2500, :below_noise)
+  expect resolve(travel, none).answer == :undecided(700, 2500, :noise_unknown)
+}
+
+test "horizontal motion decides nothing, even with no noise" {
+  level = ray(10.0, 89.99)
+  expect resolve(level, first(level, 0.0))
+    == Direction { answer: :undecided(100, 1900, :level), incidence: 900 }
+  expect resolve(ray(10.0, 30.0), first(level * 0.0, 0.0)).answer == :undecided(100, 1900, :level)
+}
+
+test "a first motion that points to the other side decides nothing" {
+  expect resolve(ray(10.0, 80.0), first(ray(190.0, 80.0) * each(1.0, -1.0), 0.0)).answer
+    == :undecided(100, 1900, :contradicted)
+}
+
+test "vertical motion has no back azimuth" {
+  travel = ray(10.0, each(0.0, 0.04))
+  expect resolve(travel, first(travel, 0.0)) fails StraightUp {}
+}
