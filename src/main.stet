@@ -1,33 +1,52 @@
-// backazimuth RECORD --pick SECONDS
+// backazimuth RECORD --pick SECONDS --tilt DEGREES --azimuth DEGREES
 //
 // Only this module touches files and streams. The others work on plain values.
 import cli
 import io
 import system
 import ./analysis { Seconds }
+import ./orientation { Heading, Orientation, Tilt }
 import ./record { Record }
 import ./report
 
 type MinSamples = Int where it >= 1, "has to be at least 1"
+type Slack = Int where it >= 0, "can't be negative"
 
 // Finds where an earthquake's P wave came from, in one borehole station's record.
 data Options {
   record: cli.FileOrDash,        // the sample file, or - for standard input
   pick: F64,                     // when the P wave arrives, counted from the first sample
+  tilt: Tilt,                    // how far the sensor's Z is from straight up
+  azimuth: Heading,              // where its H1 points, clockwise from north
+  tilt_toward: Heading?,         // where its top leans, if not toward the azimuth
   before: Seconds = 0.05,        // how long before the pick the window starts
   after: Seconds = 0.5,          // how long after the pick it ends
   min_samples: MinSamples = 10,  // refuse a window with fewer samples
+  noise: Seconds = 2.0,          // how long before the pick to measure the noise
+  pick_slack: Slack = 2,         // how many samples early the pick may be
 }
 
 Options is cli.Cli {
   record as "RECORD",
   pick as "--pick SECONDS",
+  tilt as "--tilt DEGREES",
+  azimuth as "--azimuth DEGREES",
+  tilt_toward as "--tilt-toward DEGREES",
   before as "--before SECONDS",
-  after as "--after SECONDS"
+  after as "--after SECONDS",
+  noise as "--noise SECONDS"
 }
 
 fn Options.settings(self) -> analysis.Settings {
-  analysis.Settings { pick: @pick, before: @before, after: @after, min_samples: @min_samples }
+  analysis.Settings {
+    orientation: Orientation(@azimuth, @tilt, @tilt_toward else @azimuth),
+    pick: @pick,
+    before: @before,
+    after: @after,
+    min_samples: @min_samples,
+    noise: @noise,
+    pick_slack: @pick_slack,
+  }
 }
 
 // The ways that a run can fail. Each one holds the message for the user.

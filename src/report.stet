@@ -1,13 +1,48 @@
 // Words an analysis for the person who asked for it.
+import printf
 import ./analysis { Analysis }
+import ./direction { Answer }
+import ./first_motion { FirstMotion }
+
+fn degrees_text(tenths: Int) -> Text { "{tenths / 10}.{tenths % 10}°" }
+
+fn angle_text(tenths: Int) -> Text { "{tenths} tenths of a degree ({degrees_text(tenths)})" }
 
 // Returns the time of a sample, counted from the record's first.
 fn time_text(analysis: Analysis, index: Int) -> Text {
   "{(F64(index) / analysis.rate).round_to(6)} s"
 }
 
+// A record may be in counts or in meters, so this keeps four significant digits at any size.
+fn amplitude_text(amplitude: F64) -> Text { printf.format_double(amplitude, 'g', 4) }
+
+fn answer_lines(answer: Answer) -> List<Text> {
+  match answer {
+    :chosen(bearing) => ["back azimuth: {angle_text(bearing)}"]
+    :undecided(low, high, doubt) => [
+      "back azimuth: not chosen, because {doubt.message}",
+      "candidate: {angle_text(low)}",
+      "candidate: {angle_text(high)}",
+    ]
+  }
+}
+
+fn first_motion_lines(analysis: Analysis, first: FirstMotion) -> List<Text> {
+  height = first.peak.up
+  sense = if height > 0.0 { "up" } else { "down" }
+  time = time_text(analysis, analysis.window.pick + first.delay)
+  swing = if height == 0.0 { "none" } else { "{sense} {amplitude_text(height.abs())} at {time}" }
+  ["first motion: {swing}", "noise level: {amplitude_text(first.noise_level)}"]
+}
+
 pub fn text(analysis: Analysis) -> Text {
+  var lines = answer_lines(analysis.direction.answer)
+  lines.push("incidence: {angle_text(analysis.direction.incidence)}")
+  if analysis.first_motion is some(first) { lines += first_motion_lines(analysis, first) }
+  lines.push("rectilinearity: {analysis.polarization.rectilinearity.to_fixed(3)}")
+
   window = analysis.window
   span = "{time_text(analysis, window.first)} to {time_text(analysis, window.last)}"
-  "window: {span}, {window.size()} samples\n"
+  lines.push("window: {span}, {window.size()} samples")
+  lines.join("\n") + "\n"
 }

@@ -1,0 +1,46 @@
+// Makes the sample file that a sensor would record of a known earthquake. It works from the physics
+// alone, and shares no code with the program.
+import math { tau }
+import random
+
+// Three seconds at 100 samples a second, with a 5 Hz P wave that arrives after two. Angles are in
+// degrees.
+pub data Quake {
+  back_azimuth: F64 = 57.3,
+  incidence: F64 = 30.0,
+  amplitude: F64 = 100.0,  // A push is positive, and a pull is negative.
+  noise: F64 = 0.0,        // the most that noise adds to a component
+  seed: u64 = 1,
+  offset: F64 = 0.0,
+  azimuth: F64 = 0.0,
+  tilt: F64 = 0.0,  // toward the azimuth
+}
+
+// Returns up, north and east for the unit vector at this heading and this angle from straight up.
+fn pointing(heading: F64, from_vertical: F64) -> [F64; 3] {
+  (around, down) = (heading.to_radians(), from_vertical.to_radians())
+  [down.cos(), down.sin() * around.cos(), down.sin() * around.sin()]
+}
+
+pub fn Quake.file(self) -> Text {
+  travel = pointing(@back_azimuth + 180.0, @incidence)
+  components = [
+    pointing(@azimuth, @tilt),
+    pointing(@azimuth, @tilt + 90.0),
+    pointing(@azimuth + 90.0, 90.0),
+  ]
+  gains = components.map(axis => axis[0] * travel[0] + axis[1] * travel[1] + axis[2] * travel[2])
+
+  var text = "rate 100\n", rng = random.new(@seed)
+  for index in 0..300 {
+    age = F64(max(index - 200, 0)) / 100.0
+    wave = @amplitude * (tau * 5.0 * age).sin() * (-4.0 * age).exp()
+    for gain in gains {
+      text.add(" {wave * gain + @offset + @noise * (2.0 * rng.float() - 1.0)}")
+    }
+
+    text.add("\n")
+  }
+
+  text
+}
