@@ -1,6 +1,7 @@
 // Takes a record from the sensor's readings to the answer.
 import ./direction { Direction }
 import ./first_motion { FirstMotion }
+import ./motion { Motion }
 import ./orientation { Orientation }
 import ./polarization { Polarization }
 import ./record { Rate, Record }
@@ -21,6 +22,7 @@ pub data Settings {
 pub data Analysis {
   rate: Rate,
   window: Window,
+  path: List<Motion>,  // the window's samples, rotated
   polarization: Polarization,
   first_motion: FirstMotion?,
   direction: Direction,
@@ -68,6 +70,7 @@ pub fn analyze(record: Record, settings: Settings) -> Analysis {
   Analysis {
     rate: record.rate,
     window: span,
+    path,
     polarization: line,
     first_motion: onset,
     direction: direction.resolve(line.axis, onset),

@@ -6,6 +6,7 @@ import io
 import system
 import ./analysis { Seconds }
 import ./orientation { Heading, Orientation, Tilt }
+import ./plot
 import ./record { Record }
 import ./report
 
@@ -19,6 +20,7 @@ data Options {
   tilt: Tilt,                    // how far the sensor's Z is from straight up
   azimuth: Heading,              // where its H1 points, clockwise from north
   tilt_toward: Heading?,         // where its top leans, if not toward the azimuth
+  plot: cli.File?,               // where to write the plots, if not to particle-motion.svg
   before: Seconds = 0.05,        // how long before the pick the window starts
   after: Seconds = 0.5,          // how long after the pick it ends
   min_samples: MinSamples = 10,  // refuse a window with fewer samples
@@ -32,6 +34,7 @@ Options is cli.Cli {
   tilt as "--tilt DEGREES",
   azimuth as "--azimuth DEGREES",
   tilt_toward as "--tilt-toward DEGREES",
+  plot as "--plot FILE",
   before as "--before SECONDS",
   after as "--after SECONDS",
   noise as "--noise SECONDS"
@@ -58,9 +61,31 @@ fn read_record(file: cli.FileOrDash) -> Record {
   parser.finish()
 }
 
+fn would_overwrite(plot_path: Path, input: cli.FileOrDash) -> Bool {
+  if input.path() is some(record_path) { return io.is_same_file(record_path, plot_path) }
+
+  // The shell may have opened the record for us, as in `- < record`.
+  redirected = io.open_stdin() else return false
+  io.stat(plot_path) is some(existing) and existing.is_same_file(redirected.stat())
+}
+
 fn run(options: Options) {
+  // Plots are saved only for a record that wasn't refused, and never over the record's own file.
+  claim before io.save(_, _) { analysis.analyze returned _ }
+  claim before io.save(saved, _) { would_overwrite(plot_path: saved) returned false }
+
+  plot_path: Path = options.plot?.path() else "particle-motion.svg"
   samples = read_record(options.record) catch e { fail Failure.bad_input("{e}") }
+  is_record = would_overwrite(plot_path, options.record) catch e {
+    fail Failure.write_failed("{e}")
+  }
+
+  if is_record {
+    fail Failure.bad_input("the plots would overwrite the record")
+  }
+
   found = analysis.analyze(samples, options.settings()) catch e { fail Failure.refused("{e}") }
+  io.save(plot_path, plot.svg(found)) catch e { fail Failure.write_failed("{e}") }
   io.write_stdout(report.text(found)) catch e {
     fail Failure.write_failed("the output is incomplete: {e}")
   }

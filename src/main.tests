@@ -1,5 +1,5 @@
 // These tests run the real main on a simulated machine.
-import server/scenarios { CommandResult, run_command }
+import server/scenarios { CommandResult, check_all_or_nothing, read_file, write_file, run_command }
 import ./quakes { Quake }
 
 const upright = "--tilt 0 --azimuth 0"
@@ -146,5 +146,40 @@ test "an option that's out of range exits with 2, and is named" with scenarios {
   with_tool(() => {
     outcome = run_upright("in --pick 2 {option} {value}")
     expect outcome.exit_code == 2 and outcome.stderr.contains(option)
+  })
+}
+
+test "the plots go to particle-motion.svg, or where --plot says" with scenarios {
+  with_tool(() => {
+    expect run_upright("in --pick 2 --plot other.svg").exit_code == 0
+    expect read_file("particle-motion.svg") is none
+    expect run_upright("in --pick 2").exit_code == 0
+    expect read_file("other.svg") is some(svg)
+      and svg.contains("Back azimuth 57.3°, incidence 30.0°")
+    expect read_file("particle-motion.svg") == read_file("other.svg")
+  })
+}
+
+test "a refused run writes no plots, and the record is never overwritten" with scenarios {
+  with_tool(() => {
+    expect run_upright("in --pick 9").exit_code == 1
+    expect read_file("particle-motion.svg") is none
+    expect run_upright("in --pick 2 --plot ./in")
+      == failure(2, "the plots would overwrite the record")
+    expect read_file("in") == Quake {}.file()
+  })
+}
+
+test "plots that can't be saved exit with 3" with scenarios {
+  with_tool(() => {
+    outcome = run_upright("in --pick 2 --plot missing/plot.svg")
+    expect outcome.exit_code == 3 and outcome.stdout == ""
+  })
+}
+
+test "whatever fails, the plots are the old ones or the new ones" with scenarios {
+  with_tool(() => {
+    write_file("particle-motion.svg", "old")
+    check_all_or_nothing("weak --pick 2 --after 3 --min-samples 4 {upright}")
   })
 }

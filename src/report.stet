@@ -9,12 +9,12 @@ fn degrees_text(tenths: Int) -> Text { "{tenths / 10}.{tenths % 10}°" }
 fn angle_text(tenths: Int) -> Text { "{tenths} tenths of a degree ({degrees_text(tenths)})" }
 
 // Returns the time of a sample, counted from the record's first.
-fn time_text(analysis: Analysis, index: Int) -> Text {
+pub fn time_text(analysis: Analysis, index: Int) -> Text {
   "{(F64(index) / analysis.rate).round_to(6)} s"
 }
 
 // A record may be in counts or in meters, so this keeps four significant digits at any size.
-fn amplitude_text(amplitude: F64) -> Text { printf.format_double(amplitude, 'g', 4) }
+pub fn amplitude_text(amplitude: F64) -> Text { printf.format_double(amplitude, 'g', 4) }
 
 fn answer_lines(answer: Answer) -> List<Text> {
   match answer {
@@ -45,4 +45,27 @@ pub fn text(analysis: Analysis) -> Text {
   span = "{time_text(analysis, window.first)} to {time_text(analysis, window.last)}"
   lines.push("window: {span}, {window.size()} samples")
   lines.join("\n") + "\n"
+}
+
+pub fn headline(analysis: Analysis) -> Text {
+  bearings = match analysis.direction.answer {
+    :chosen(bearing) => degrees_text(bearing)
+    :undecided(low, high, _) => "{degrees_text(low)} or {degrees_text(high)}"
+  }
+
+  "Back azimuth {bearings}, incidence {degrees_text(analysis.direction.incidence)}"
+}
+
+// Says in one sentence why a back azimuth was chosen, or why not.
+pub fn verdict(analysis: Analysis) -> Text {
+  if analysis.direction.answer is :undecided(_, _, doubt) {
+    return "Neither is chosen, because {doubt.message}."
+  }
+
+  first = analysis.first_motion else panic("only a first motion can choose")
+  if first.peak.up > 0.0 {
+    "The first motion is up, so the ground was pushed away from the source."
+  } else {
+    "The first motion is down, so the ground was pulled toward the source."
+  }
 }
