@@ -7,7 +7,9 @@
   the RMS, which a third of all noise samples would beat.
 - **What if the first motion contradicts the covariance?** The spec names one case in which neither
   back azimuth is chosen. Neither is chosen either when the two together don't put the source below
-  the sensor, or when the record has too little before the pick to measure the noise.
+  the sensor, or when the record has too little before the pick to measure the noise. A push and a
+  pull from one source move along the same line, so a chosen source is always at that line's lower
+  end, and a wave that really comes from above gets the opposite back azimuth.
 
 ## Rules that must always hold
 1. The back azimuth points at the earthquake, and never away from it, whether the ground first moves
@@ -19,3 +21,18 @@
 5. The window lies inside my record, starts before it ends, and holds at least the minimum number of
    samples. Otherwise the command refuses, and tells me why.
 6. The plots never overwrite my record, and a refused run writes none.
+
+## Other rules
+- The pick and each length of time go to the nearest sample, and the window includes both its ends.
+- A pick outside the record is refused, even if its window would overlap the record.
+- The noise and the first motion are measured from the mean of the noise, so an offset doesn't count.
+  Nothing is filtered.
+- The noise ends at the sample before the pick, is clipped to the record, and needs two samples.
+- The first motion is the top of the first vertical swing from the pick on, inside the window. The
+  first `--pick-slack` samples start that swing only if they're larger than the noise.
+- A first motion exactly as large as the noise does choose.
+- If the incidence rounds to 90.0°, or there's no vertical first motion, neither candidate is chosen.
+- If the incidence rounds to 0.0°, or the window has no motion or no one main direction, the command
+  refuses.
+- A sample's values are from -1e300 to 1e300, and an azimuth is from -360 to 360.
+- The three plots share one scale, are centered on the window's mean, and replace an older file.

@@ -1,3 +1,71 @@
 # backazimuth
 
-Finds where an earthquake's P wave came from, in one borehole station's record.
+Finds where an earthquake came from, using one borehole station. It rotates a tilted sensor's three
+components into vertical, north and east, finds the P wave's line of motion from the covariance of a
+window around your pick, and uses the first vertical motion to choose which end is the source. It
+prints the back azimuth and the incidence angle, and plots the particle motion in three planes.
+
+    stet build
+    tmp/main examples/quake.txt --pick 2 --tilt 12 --azimuth 140
+
+That writes the three plots, side by side, to particle-motion.svg, and prints:
+
+    back azimuth: 574 tenths of a degree (57.4°)
+    incidence: 320 tenths of a degree (32.0°)
+    first motion: up 703.1 at 2.05 s
+    noise level: 13.81
+    rectilinearity: 0.990
+    window: 1.95 s to 2.5 s, 56 samples
+
+The back azimuth is clockwise from north, and the incidence is from the vertical. Rectilinearity is 1
+for motion along a line, and the lower it is, the less the angles mean. If the first motion is smaller
+than the noise, as it is here with `--pick 1.9`, you get two `candidate:` lines and no choice.
+
+## The sample file
+
+    # Anything after a # is a comment.
+    rate 100
+    -11.6 8.7 -3.5
+    4.2 0.9 1.1e1
+
+The first line gives the samples per second. Each line after it has Z, H1 and H2, in any one unit. On
+an upright sensor Z is positive upward, and H2 is 90° clockwise from H1, as east is from north. Name
+the file `-` to read standard input.
+
+## Options
+
+| Option | Meaning | Default |
+|-|-|-|
+| `--pick SECONDS` | when the P wave arrives, counted from the first sample | required |
+| `--azimuth DEGREES` | where H1 would point if the sensor were stood upright, clockwise from north | required |
+| `--tilt DEGREES` | how far Z leans from straight up, from 0 to 180 | required |
+| `--tilt-toward DEGREES` | which way the sensor's top leans | the azimuth, so H1 dips |
+| `--before SECONDS`, `--after SECONDS` | the window around the pick | 0.05 and 0.5 |
+| `--min-samples N` | the fewest samples that the clipped window may hold | 10 |
+| `--noise SECONDS` | how long before the pick to measure the noise | 2 |
+| `--pick-slack N` | how many samples early the pick may be | 2 |
+| `--plot FILE` | where to write the plots | particle-motion.svg |
+
+It exits with 0 for an answer or two candidates, 1 if it refuses the window or its motion, 2 for a
+bad option or record, and 3 if it can't write its output.
+
+## What's proved and what's tested
+
+Proved:
+- The window lies inside the record, starts before it ends and holds at least the minimum. It has just
+  the samples asked for that the record has, and it's refused only for a true reason. Turning seconds
+  into samples is only tested.
+- No back azimuth is chosen if the measured first motion is smaller than the measured noise, or if the
+  noise couldn't be measured. The two candidates are then exactly half a turn apart. Measuring the
+  first motion and the noise is only tested.
+- Otherwise one is chosen just when the first motion agrees with the line of motion and that line isn't
+  horizontal, and it's the one at the line's lower end. Finding the line, its heading and the
+  first motion's part along it is only tested.
+- Plots are saved only after the analysis has succeeded, and after a check has found that their file
+  isn't the record. That check itself is only tested.
+
+Checked at run time, by their types: a back azimuth is from 0 to 3,599, and an incidence from 0 to 900.
+
+Only tested: reading the file, the rotation, the covariance and its axis, the report and the plots. The
+tests locate synthetic earthquakes from generated directions, sensor orientations and noise, and run a
+whole day at 100 samples a second. No record of a real earthquake has been tried.

@@ -49,7 +49,8 @@ fn choose_window(record: Record, settings: Settings) -> Window {
 pub fn analyze(record: Record, settings: Settings) -> Analysis {
   // No answer comes from a window that's too short or reaches outside the record.
   claim if succeeds {
-    result.window.last < record.readings.size and result.window.size() >= settings.min_samples
+    result.window.last < record.readings.size
+      and result.window.last - result.window.first + 1 >= settings.min_samples
   }
 
   // No back azimuth is chosen unless the noise was measured, and the first motion isn't below it.

@@ -55,18 +55,27 @@ fn Options.settings(self) -> analysis.Settings {
 // The ways that a run can fail. Each one holds the message for the user.
 type Failure = refused(Text) | bad_input(Text) | write_failed(Text)
 
-fn read_record(file: cli.FileOrDash) -> Record {
+// Returns the file that the shell opened for us, as in `- < record`. It takes the place of standard
+// input, which is empty afterward.
+fn redirected_file(input: cli.FileOrDash) -> io.File? {
+  if input.path() is none { io.open_stdin() } else { none }
+}
+
+fn read_record(input: cli.FileOrDash, redirected: io.File?) -> Record {
+  reader = match redirected {
+    some(file) => file.reader()
+    none => io.reader_or_stdin(input.path())
+  }
+
   var parser = record.Parser.new()
-  io.reader_or_stdin(file.path()).each_line(line => parser.add_line(line))
+  reader.each_line(line => parser.add_line(line))
   parser.finish()
 }
 
-fn would_overwrite(plot_path: Path, input: cli.FileOrDash) -> Bool {
+fn would_overwrite(plot_path: Path, input: cli.FileOrDash, redirected: io.File?) -> Bool {
   if input.path() is some(record_path) { return io.is_same_file(record_path, plot_path) }
-
-  // The shell may have opened the record for us, as in `- < record`.
-  redirected = io.open_stdin() else return false
-  io.stat(plot_path) is some(existing) and existing.is_same_file(redirected.stat())
+  file = redirected else return false
+  io.stat(plot_path) is some(existing) and existing.is_same_file(file.stat())
 }
 
 fn run(options: Options) {
@@ -75,15 +84,16 @@ fn run(options: Options) {
   claim before io.save(saved, _) { would_overwrite(plot_path: saved) returned false }
 
   plot_path: Path = options.plot?.path() else "particle-motion.svg"
-  samples = read_record(options.record) catch e { fail Failure.bad_input("{e}") }
-  is_record = would_overwrite(plot_path, options.record) catch e {
-    fail Failure.write_failed("{e}")
+  redirected = redirected_file(options.record) catch e { fail Failure.bad_input("{e}") }
+  is_record = would_overwrite(plot_path, options.record, redirected) catch e {
+    fail Failure.bad_input("{e}")
   }
 
   if is_record {
     fail Failure.bad_input("the plots would overwrite the record")
   }
 
+  samples = read_record(options.record, redirected) catch e { fail Failure.bad_input("{e}") }
   found = analysis.analyze(samples, options.settings()) catch e { fail Failure.refused("{e}") }
   io.save(plot_path, plot.svg(found)) catch e { fail Failure.write_failed("{e}") }
   io.write_stdout(report.text(found)) catch e {

@@ -1,5 +1,7 @@
 // These tests run the real main on a simulated machine.
-import server/scenarios { CommandResult, check_all_or_nothing, read_file, write_file, run_command }
+import server/scenarios {
+  CommandResult, check_all_or_nothing, check_concurrent, read_file, write_file, run_command,
+}
 import ./quakes { Quake }
 
 const upright = "--tilt 0 --azimuth 0"
@@ -182,4 +184,9 @@ test "whatever fails, the plots are the old ones or the new ones" with scenarios
     write_file("particle-motion.svg", "old")
     check_all_or_nothing("weak --pick 2 --after 3 --min-samples 4 {upright}")
   })
+}
+
+test "two runs at once leave the plots of one or the other" with scenarios {
+  command = "weak --pick 2 --min-samples 3 {upright}"
+  with_tool(() => check_concurrent("{command} --after 2", "{command} --after 3"))
 }

@@ -31,7 +31,7 @@ spec fn available(request: Request, record_size: Int) -> Int {
 pub fn clip(request: Request, record_size: Size) -> Window {
   // No window is too short or reaches outside the record.
   claim if succeeds {
-    result.last < record_size and result.size() >= request.min_samples
+    result.last < record_size and result.last - result.first + 1 >= request.min_samples
   }
 
   // It has just the samples that were asked for and that the record has.

@@ -1,0 +1,58 @@
+#!/bin/sh
+# Tests the built program, $PROGRAM, on real files and pipes, and on a whole day's record. It runs
+# in an empty folder.
+set -eu
+project=$(dirname "$0")/..
+sensor='--tilt 12 --azimuth 140'
+
+# Runs a command, saves what it prints in the files out and err, and checks its exit code.
+expect_exit() {
+  expected_code=$1
+  shift
+  code=0
+  "$@" > out 2> err || code=$?
+  if [ "$code" != "$expected_code" ]; then
+    echo "$*: expected exit code $expected_code, but got $code: $(cat err)"
+    exit 1
+  fi
+}
+
+expect_text() {
+  grep -qF -- "$2" "$1" || { echo "expected '$2' in $1, but got: $(head -c 999 "$1")"; exit 1; }
+}
+
+# The README's example.
+cp "$project/examples/quake.txt" quake.txt
+cat > expected <<'END'
+back azimuth: 574 tenths of a degree (57.4°)
+incidence: 320 tenths of a degree (32.0°)
+first motion: up 703.1 at 2.05 s
+noise level: 13.81
+rectilinearity: 0.990
+window: 1.95 s to 2.5 s, 56 samples
+END
+expect_exit 0 "$PROGRAM" quake.txt --pick 2 $sensor
+diff expected out
+expect_text particle-motion.svg 'Back azimuth 57.4°, incidence 32.0°'
+
+# Standard input may be a file or a pipe.
+expect_exit 0 "$PROGRAM" - --pick 2 $sensor < quake.txt
+diff expected out
+cat quake.txt | expect_exit 0 "$PROGRAM" - --pick 2 $sensor
+diff expected out
+
+# The record survives, by whatever name --plot reaches it.
+ln -s quake.txt link.svg
+expect_exit 2 "$PROGRAM" quake.txt --pick 2 $sensor --plot link.svg
+expect_text err 'would overwrite the record'
+expect_exit 2 "$PROGRAM" - --pick 2 $sensor --plot quake.txt < quake.txt
+expect_text err 'would overwrite the record'
+cmp quake.txt "$project/examples/quake.txt"
+
+# A day at 100 samples a second, with the usual window and then with all of it in the window.
+awk -v samples=8640000 -v amplitude=1000 -v noise=12 -f "$project/test/quake.awk" > day.txt
+expect_exit 0 "$PROGRAM" day.txt --pick 2 $sensor
+diff expected out
+expect_exit 0 "$PROGRAM" day.txt --pick 2 $sensor --before 1e9 --after 1e9
+expect_text out 'window: 0 s to 86399.99 s, 8640000 samples'
+expect_text particle-motion.svg '</svg>'
