@@ -29,7 +29,8 @@
   Nothing is filtered.
 - The noise ends at the sample before the pick, is clipped to the record, and needs two samples.
 - The first motion is the top of the first vertical swing from the pick on, inside the window. The
-  first `--pick-slack` samples start that swing only if they're larger than the noise.
+  first `--pick-slack` samples start that swing only if they're larger than the noise. If no swing
+  starts, the first motion is zero.
 - A first motion exactly as large as the noise does choose.
 - If the incidence rounds to 90.0°, or there's no vertical first motion, neither candidate is chosen.
 - If the incidence rounds to 0.0°, or the window has no motion or no one main direction, the command

@@ -1,5 +1,7 @@
+import arrays
+import random
 import ./quakes { Quake }
-import ./record
+import ./record { Reading }
 
 type Bearing = Int where 0 <= it < 3600
 type Slope = Int where 1 <= it < 900
@@ -92,4 +94,139 @@ test "the record's units don't matter" {
   amplitude = each(1e-310, 1e-9, 1e300)
   expect locate(Quake { amplitude, azimuth: 45.0, tilt: 45.0 })
     == Direction { answer: :chosen(573), incidence: 300 }
+}
+
+// What follows is a model of the rules in NOTES.md. It works in whole counts, as a digitizer gives
+// them, so it has no rounding error, and it shares no code with the program.
+
+// Up, north and east.
+type Counts = [Int; 3]
+
+// Lengths of time, in samples.
+type Length = Int where 0 <= it <= 14
+type Slack = Int where 0 <= it <= 4
+
+const model_samples = 12
+
+// The values are few, so that ties are common.
+fn random_ground(seed: u64) -> List<Counts> {
+  var rng = random.new(seed)
+  List.filled_by(model_samples, _ => [rng.below(7) - 3, rng.below(7) + 40, rng.below(7) - 90])
+}
+
+// The sensor lies with its top to the east and H1 to the north, so H2 points down.
+const lying_sensor = Orientation(0.0, 90.0, 90.0)
+
+fn recorded(ground: [Counts]) -> Record {
+  readings = ground.map(each => Reading { z: F64(each[2]), h1: F64(each[1]), h2: F64(-each[0]) })
+  Record { rate: 4.0, readings }
+}
+
+fn as_motion(counts: Counts) -> Motion {
+  Motion { up: F64(counts[0]), north: F64(counts[1]), east: F64(counts[2]) }
+}
+
+// Returns the samples from `first` to `last` that the record has.
+fn between(ground: [Counts], first: Int, last: Int) -> List<Counts> {
+  var kept = List<Counts>()
+  for index, counts in ground {
+    if first <= index <= last { kept.push(counts) }
+  }
+
+  kept
+}
+
+// Returns how far a sample is above the noise's mean, times the number of samples in the noise.
+fn scaled_height(counts: Counts, noise: [Counts]) -> Int { noise.sum(each => counts[0] - each[0]) }
+
+// Returns the delay and the height of the first swing's top, or zeros if no swing starts.
+fn model_swing(heights: [Int], level: Int, slack: Int) -> (Int, Int) {
+  var top: Int? = none
+  for index, height in heights {
+    if top is some(best) {
+      if height * heights[best] <= 0 { break }
+      if height.abs() > heights[best].abs() { top = index }
+    } else if height.abs() > level or (height != 0 and index >= slack) {
+      top = index
+    }
+  }
+
+  top.map(index => (index, heights[index])) else (0, 0)
+}
+
+fn expect_first_motion(found: Analysis, noise: [Counts], arrival: [Counts], slack: Int) {
+  if noise.size < 2 {
+    expect found.first_motion is none and found.direction.answer is :undecided(_, _, :noise_unknown)
+    return
+  }
+
+  level = noise.map(each => scaled_height(each, noise).abs()).max() else panic("there are two")
+  (delay, height) = model_swing(arrival.map(each => scaled_height(each, noise)), level, slack)
+
+  first = found.first_motion else panic("there's enough noise to measure")
+  expect first.delay == delay
+  expect first.noise_level.is_near(F64(level) / F64(noise.size), 1e-12)
+  expect first.peak.up.is_near(F64(height) / F64(noise.size), 1e-12)
+  expect (found.direction.answer is :undecided(_, _, :below_noise)) == (height.abs() < level)
+}
+
+// Returns a row of the covariance, times the number of samples squared.
+fn covariance_row(samples: [Counts], row: Int) -> Motion {
+  as_motion(arrays.map([0, 1, 2], column => {
+    samples.size * samples.sum(each => each[row] * each[column])
+      - samples.sum(each => each[row]) * samples.sum(each => each[column])
+  }))
+}
+
+// The axis has to be an eigenvector of the samples' covariance, with the variance that the
+// rectilinearity implies.
+fn expect_line_of(samples: [Counts], line: Polarization) {
+  rows = arrays.map([0, 1, 2], row => covariance_row(samples, row))
+  axis = line.axis
+  image = Motion { up: rows[0].dot(axis), north: rows[1].dot(axis), east: rows[2].dot(axis) }
+  (along, total) = (image.dot(axis), rows[0].up + rows[1].north + rows[2].east)
+  expect (image - axis * along).length() < 1e-9 * total
+  expect line.rectilinearity.is_near(1.0 - (total - along) / (2.0 * along), 1e-9)
+}
+
+test "the window, the noise and the first motion agree with an exact model, at every pick" (
+  seed: u64,
+  before: Length,
+  after: Length,
+  noise: Length,
+  slack: Slack,
+  min_samples: Length,
+) {
+  ground = random_ground(seed)
+  for pick in -1..=model_samples {
+    // Each time is up to 0.4 of a sample off, to one side or the other.
+    off = F64(pick.floor_mod(3) - 1) * 0.4
+    settings = Settings {
+      orientation: lying_sensor,
+      pick: (F64(pick) + off) / 4.0,
+      before: (F64(before) + off).abs() / 4.0,
+      after: (F64(after) - off).abs() / 4.0,
+      min_samples,
+      noise: (F64(noise) + off).abs() / 4.0,
+      pick_slack: slack,
+    }
+
+    samples = between(ground, pick - before, pick + after)
+    is_usable = 0 <= pick < model_samples and samples.size >= max(min_samples, 2)
+    found = analyze(recorded(ground), settings) catch refusal {
+      expect (refusal is window.BadWindow(_)) == not is_usable
+      continue
+    }
+
+    expect is_usable
+    expect found.window.pick == pick and found.window.first == max(pick - before, 0)
+    expect found.path == samples.map(each => as_motion(each))
+    expect_line_of(samples, found.polarization)
+    expect_first_motion(
+      found,
+      between(ground, pick - noise, pick - 1),
+      between(ground, pick, pick + after),
+      slack,
+    )
+  }
 }

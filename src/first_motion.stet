@@ -8,7 +8,7 @@ const min_noise_samples = 2
 pub data FirstMotion {
   rest: Motion,      // the mean of the noise
   noise_level: F64,  // the largest vertical motion in the noise
-  peak: Motion,      // the motion at the top of the first vertical swing
+  peak: Motion,      // the motion at the top of the first vertical swing, or zero if none starts
   delay: Int,        // how many samples after the pick that is
 }
 
@@ -27,18 +27,20 @@ pub fn measure(noise: [Motion], arrival: [Motion], slack: Int) -> FirstMotion? {
   for sample in noise { noise_level = max(noise_level, (sample.up - rest.up).abs()) }
 
   heights = arrival.map(sample => sample.up - rest.up)
-  delay = swing_peak(heights, swing_start(heights, noise_level, slack))
+  start = swing_start(heights, noise_level, slack)
+    else return FirstMotion { rest, noise_level, peak: motion.still, delay: 0 }
+  delay = swing_peak(heights, start)
   FirstMotion { rest, noise_level, peak: arrival[delay] - rest, delay }
 }
 
-// Returns the pick itself if nothing counts as motion.
-fn swing_start(heights: [F64], noise_level: F64, slack: Int) -> Int {
+// Returns none if nothing counts as motion.
+fn swing_start(heights: [F64], noise_level: F64, slack: Int) -> Int? {
   for index, height in heights {
     threshold = if index < slack { noise_level } else { 0.0 }
     if height.abs() > threshold { return index }
   }
 
-  0
+  none
 }
 
 // Returns where the height is greatest, from `start` until it next reaches or crosses zero.

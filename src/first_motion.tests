@@ -24,6 +24,11 @@ test "noise just after an early pick is passed over, but only within the slack" 
   expect first_swing([-3.0, 7.0, 9.0], 2) == (0, -3.0)
 }
 
+test "there's no first motion if the window ends before a swing starts" {
+  expect first_swing([1.0, 2.0], 2) == (0, 0.0)
+  expect first_swing([1.0, 2.0, 0.0, 0.0], 2) == (0, 0.0)
+}
+
 test "stillness isn't a swing" {
   expect first_swing([0.0, 0.0, 0.0, -4.0, 5.0], 0) == (3, -4.0)
   expect first_swing([0.0, 0.0, 0.0], 0) == (0, 0.0)
@@ -34,6 +39,17 @@ test "the noise and the first motion are measured from the noise's mean" {
   peak = Motion { up: -4.0, north: 1.0, east: 2.0 }
   noise = vertical([1.0, -3.0, 0.0, 2.0]).map(sample => sample + rest)
   expect measure(noise, [rest + peak], 0) == FirstMotion { rest, noise_level: 3.0, peak, delay: 0 }
+}
+
+test "in whole counts, rounding neither starts a swing nor breaks a tie with the noise" {
+  noise = vertical([3.0, 2.0, 2.0, 0.0, 1.0, -3.0, 2.0])  // Their mean is 1.
+  first = measure(noise, vertical([1.0, 5.0]), 0) else panic("there's enough noise")
+  expect (first.delay, first.peak.up, first.noise_level) == (1, 4.0, 4.0)
+}
+
+test "the largest values don't overflow, however many there are" {
+  noise = vertical([-1e308] + List.filled(999, 0.0))
+  expect measure(noise, vertical([0.0]), 0) is some(first) and first.rest.up.is_near(-1e305, 1e295)
 }
 
 test "fewer than two samples give no noise level" {

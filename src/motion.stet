@@ -3,6 +3,8 @@ pub data Motion { up: F64, north: F64, east: F64 }
 
 pub Motion is vector
 
+pub const still = Motion { up: 0.0, north: 0.0, east: 0.0 }
+
 pub fn Motion.dot(self, other: Motion) -> F64 {
   @up * other.up + @north * other.north + @east * other.east
 }
@@ -17,9 +19,12 @@ pub fn Motion.length(self) -> F64 { @horizontal().hypot(@up) }
 pub fn mean(samples: [Motion]) -> Motion {
   require not samples.is_empty()
 
-  var shift = Motion { up: 0.0, north: 0.0, east: 0.0 }
-  for sample in samples { shift += (sample - samples[0]) / F64(samples.size) }
-  samples[0] + shift
+  // Scaling keeps the sum from overflowing, and by a power of two it doesn't round. So if whole
+  // counts have a whole mean, it's exact, and a sample that equals it isn't taken for a swing.
+  scale = F64(1 << samples.size.bit_width())
+  var shift = still
+  for sample in samples { shift += (sample - samples[0]) / scale }
+  samples[0] + shift / (F64(samples.size) / scale)
 }
 
 // Returns how far the farthest sample is from `center`.
