@@ -58,6 +58,34 @@ test "a tilted and turned sensor gives the same report as an upright one" with s
   })
 }
 
+type Bearing = Int where 0 <= it < 3600
+type Lean = Int where 0 <= it <= 180
+
+test "what's printed and plotted points at the earthquake, however the sensor lies" (
+  bearing: Bearing,
+  azimuth: Bearing,
+  tilt: Lean,
+  is_push: Bool,
+) with scenarios {
+  quake = Quake {
+    back_azimuth: F64(bearing) / 10.0,
+    amplitude: if is_push { 100.0 } else { -100.0 },
+    azimuth: F64(azimuth) / 10.0,
+    tilt: F64(tilt),
+  }
+
+  degrees = "{quake.back_azimuth.to_fixed(1)}°"
+  with_tool(() => {
+    options = "--pick 2 --tilt {tilt} --azimuth {quake.azimuth}"
+    expect run_command("- {options}", input: quake.file()).stdout.lines().first_items(3) == [
+      "back azimuth: {bearing} tenths of a degree ({degrees})"[..],
+      "incidence: 300 tenths of a degree (30.0°)",
+      "first motion: {if is_push { "up" } else { "down" }} 70.9 at 2.05 s"[..],
+    ]
+    expect read_file("particle-motion.svg") is some(svg) and svg.contains("Back azimuth {degrees},")
+  })
+}
+
 test "--tilt-toward leans the sensor another way" with scenarios {
   // Leaning 90 degrees to the east puts Z east and H2 down, so this moves down and to the east.
   input = "rate 1\n0 0 0\n0 0 0\n1 0 1\n0 0 0\n"
@@ -86,6 +114,53 @@ test "a first motion below the noise gives both candidates" with scenarios {
   })
 }
 
+// Runs the command on vertical samples that are 0.1 s apart, each with as much motion to the south.
+fn report_on(heights: [Int], options: Str) -> Text {
+  input = "rate 10\n" + heights.map(height => "{height} {-height} 0\n").join("")
+  run_command("- --min-samples 2 {options} {upright}", input: input).stdout
+}
+
+test "--noise says how far back the noise is measured, which is 2 s by default" with scenarios {
+  // There's a spike 2.1 s before the pick, and a smaller one 2 s before it.
+  heights = [400, 20] + List.filled(19, 0) + [100, 0, -100]
+  (option, level, answer) = each(
+    ("--noise 1.9", "0", "0 tenths"),
+    ("", "19", "0 tenths"),
+    ("--noise 2.1", "380", "not chosen"),
+    ("--noise 1e308", "380", "not chosen"),
+  )
+  with_tool(() => {
+    stdout = report_on(heights, "--pick 2.1 {option}")
+    expect stdout.contains("noise level: {level}\n")
+      and stdout.starts_with("back azimuth: {answer}")
+  })
+}
+
+test "--pick-slack says how many samples may be passed over, which is 2 by default" with scenarios {
+  heights = [5, -5, 1, -2, 3, -40, 40]
+  (option, swing) = each(
+    ("--pick-slack 0", "up 1 at 0.2 s"),
+    ("--pick-slack 1", "down 2 at 0.3 s"),
+    ("", "up 3 at 0.4 s"),
+    ("--pick-slack 3", "down 40 at 0.5 s"),
+    ("--pick-slack 3 --after 0.2", "none"),
+  )
+  with_tool(() => {
+    expect report_on(heights, "--pick 0.2 {option}").contains("first motion: {swing}\n")
+  })
+}
+
+test "the direction comes from the whole window, and from nothing outside it" with scenarios {
+  // The ground moves east just before the pick, and north after it. The first and last samples
+  // would swamp both.
+  input = "rate 1\n0 900 900\n9 0 9\n-9 0 -9\n0 1 0\n0 -1 0\n0 900 -900\n"
+  with_tool(() => {
+    options = "--pick 3 --before 2 --after 1 --min-samples 4 {upright}"
+    stdout = run_command("- {options}", input: input).stdout
+    expect stdout.contains("candidate: 900 ") and stdout.contains("incidence: 450 ")
+  })
+}
+
 test "a pick with no noise before it gives both candidates" with scenarios {
   with_tool(() => {
     for options in ["--pick 0 --after 3", "--pick 2 --noise 0"] {
@@ -109,6 +184,8 @@ test "a missing or damaged record exits with 2" with scenarios {
     expect run_upright("x --pick 0") == failure(2, `"x": no such file or folder`)
     expect run_command("- --pick 0 {upright}", input: "rate 100\n1 2\n")
       == failure(2, "line 2: expected three numbers: Z, H1 and H2")
+    expect run_command("- --pick 0 {upright}", input: "rate 100\n")
+      == failure(2, "the record has no samples")
   })
 }
 
@@ -148,6 +225,18 @@ test "an option that's out of range exits with 2, and is named" with scenarios {
   with_tool(() => {
     outcome = run_upright("in --pick 2 {option} {value}")
     expect outcome.exit_code == 2 and outcome.stderr.contains(option)
+  })
+}
+
+test "a tilt is from 0 to 180, and an azimuth from -360 to 360" with scenarios {
+  with_tool(() => {
+    for sensor in ["0 --azimuth -360", "180 --azimuth 360"] {
+      expect run_command("in --pick 2 --tilt {sensor}").exit_code == 0
+    }
+
+    for sensor in ["-0.1 --azimuth 0", "180.1 --azimuth 0", "0 --azimuth -360.1"] {
+      expect run_command("in --pick 2 --tilt {sensor}").exit_code == 2
+    }
   })
 }
 

@@ -29,6 +29,11 @@ test "motion in a circle has no direction" {
   expect estimate([a, b, -a, -b]) fails :no_main_direction
 }
 
+test "an ellipse that's nearly a circle still has a direction" {
+  (a, b) = (sample(2.0, -3.0, 6.0), sample(3.0, 6.0, 2.0) * 0.9999)
+  expect is_along(estimate([a, b, -a, -b]).axis, a / 7.0)
+}
+
 // The definition of variance, with no matrix.
 fn spread_along(samples: [Motion], unit: Motion) -> F64 {
   positions = samples.map(each => each.dot(unit))

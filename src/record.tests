@@ -37,6 +37,8 @@ test "a value is a number in range" {
   expect parse("rate 100\n0 0 0\n1 {value} 3") fails BadRecord.bad_line(3, :not_a_number)
 }
 
+expect parse("rate 1\n1e300 -1e300 0").readings == [Reading { z: 1e300, h1: -1e300, h2: 0.0 }]
+
 test "a record has samples" {
   expect parse(each("", "# note", "rate 100")) fails :no_samples
 }

@@ -41,6 +41,12 @@ diff expected out
 cat quake.txt | expect_exit 0 "$PROGRAM" - --pick 2 $sensor
 diff expected out
 
+# A report that's lost isn't a success.
+if [ -w /dev/full ]; then
+  expect_exit 3 sh -c '"$@" > /dev/full' sh "$PROGRAM" quake.txt --pick 2 $sensor
+  expect_text err 'the output is incomplete'
+fi
+
 # The record survives, by whatever name --plot reaches it.
 ln -s quake.txt link.svg
 expect_exit 2 "$PROGRAM" quake.txt --pick 2 $sensor --plot link.svg
