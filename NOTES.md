@@ -37,3 +37,5 @@
   refuses.
 - A sample's values are from -1e300 to 1e300, and an azimuth is from -360 to 360.
 - The three plots share one scale, are centered on the window's mean, and replace an older file.
+- The command refuses to replace any file that starts as a sample file does, since a record that's
+  piped in may have come from it. It also refuses if it can't read the older file to tell.

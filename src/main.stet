@@ -78,10 +78,24 @@ fn would_overwrite(plot_path: Path, input: cli.FileOrDash, redirected: io.File?)
   io.stat(plot_path) is some(existing) and existing.is_same_file(file.stat())
 }
 
+// A pipe doesn't say which file it was filled from, as in `cat record | backazimuth -`. So any file
+// that starts as a sample file does may be the record.
+fn is_sample_file(path: Path) -> Bool {
+  if io.stat(path)?.kind != :file { return false }  // Reading a pipe or a terminal would wait.
+  var reader = io.reader(path), parser = record.Parser.new()
+  while reader.read_line() is some(line) {
+    parser.add_line(line) catch record.BadRecord(_) { return false }
+    if parser.has_rate() { return true }
+  }
+
+  false
+}
+
 fn run(options: Options) {
-  // Plots are saved only for a record that wasn't refused, and never over the record's own file.
+  // Plots are saved only for a record that wasn't refused, and never over a file that may be it.
   claim before io.save(_, _) { analysis.analyze returned _ }
   claim before io.save(saved, _) { would_overwrite(plot_path: saved) returned false }
+  claim before io.save(saved, _) { is_sample_file(saved) returned false }
 
   plot_path: Path = options.plot?.path() else "particle-motion.svg"
   redirected = redirected_file(options.record) catch e { fail Failure.bad_input("{e}") }
@@ -91,6 +105,11 @@ fn run(options: Options) {
 
   if is_record {
     fail Failure.bad_input("the plots would overwrite the record")
+  }
+
+  has_samples = is_sample_file(plot_path) catch e { fail Failure.write_failed("{e}") }
+  if has_samples {
+    fail Failure.bad_input("the plots would overwrite a sample file")
   }
 
   samples = read_record(options.record, redirected) catch e { fail Failure.bad_input("{e}") }

@@ -261,6 +261,27 @@ test "a refused run writes no plots, and the record is never overwritten" with s
   })
 }
 
+test "a record that's piped in isn't overwritten either" with scenarios {
+  contents = "{each("", "# station BH1\n\n")}{Quake {}.file()}"
+  (name, option) = each(("record", "--plot record"), ("particle-motion.svg", ""))
+  with_tool(() => {
+    write_file("./{name}", contents)
+    expect run_command("- --pick 2 {option} {upright}", input: contents)
+      == failure(2, "the plots would overwrite a sample file")
+    expect read_file("./{name}") == contents
+  })
+}
+
+test "any other file is replaced, and only by a run that isn't refused" with scenarios {
+  older = each("", "# note\n", "<svg/>", "notes\nrate 100\n")
+  with_tool(() => {
+    write_file("particle-motion.svg", older)
+    expect run_upright("in --pick 9").exit_code == 1 and read_file("particle-motion.svg") == older
+    expect run_upright("in --pick 2").exit_code == 0
+    expect read_file("particle-motion.svg") is some(svg) and svg.contains("Back azimuth 57.3°")
+  })
+}
+
 test "plots that can't be saved exit with 3" with scenarios {
   with_tool(() => {
     outcome = run_upright("in --pick 2 --plot missing/plot.svg")

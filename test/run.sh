@@ -53,6 +53,14 @@ expect_exit 2 "$PROGRAM" quake.txt --pick 2 $sensor --plot link.svg
 expect_text err 'would overwrite the record'
 expect_exit 2 "$PROGRAM" - --pick 2 $sensor --plot quake.txt < quake.txt
 expect_text err 'would overwrite the record'
+
+# In these the program can't tell which file its input is.
+cat quake.txt | expect_exit 2 "$PROGRAM" - --pick 2 $sensor --plot link.svg
+expect_text err 'would overwrite a sample file'
+expect_exit 2 "$PROGRAM" - --pick 2 $sensor --plot quake.txt <> quake.txt
+expect_text err 'would overwrite a sample file'
+{ read -r _; expect_exit 2 "$PROGRAM" - --pick 2 $sensor --plot quake.txt; } < quake.txt
+expect_text err 'would overwrite a sample file'
 cmp quake.txt "$project/examples/quake.txt"
 
 # A day at 100 samples a second, with the usual window and then with all of it in the window.
