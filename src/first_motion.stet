@@ -12,6 +12,49 @@ pub data FirstMotion {
   delay: Int,        // how many samples after the pick that is
 }
 
+// How far each sample is above `rest`.
+spec fn heights_above(rest: Motion, samples: [Motion]) -> [F64] {
+  samples.map(sample => sample.up - rest.up)
+}
+
+// The first sample that moves, and is either past the slack or larger than the noise.
+spec fn first_start(heights: [F64], noise_level: F64, slack: Int) -> Int? {
+  range_list(0, heights.size).find_where(index => {
+    size = heights.get(index).map(height => height.abs()) else 0.0
+    (index < slack and size > noise_level) or (index >= slack and size > 0.0)
+  })
+}
+
+// Whether the heights from `start` to `last` are all on one side of the rest.
+spec fn is_one_swing(heights: [F64], start: Int, last: Int) -> Bool {
+  0 <= start <= last < heights.size
+    and every index in start + 1..last + 1 { heights[index].sign() == heights[start].sign() }
+}
+
+// Whether `top` is in the swing that begins at `start`, and nothing in that swing is larger.
+spec fn is_top(heights: [F64], start: Int, top: Int) -> Bool {
+  is_one_swing(heights, start, top) and every index in start..heights.size {
+    if is_one_swing(heights, start, index) { not (heights[index].abs() > heights[top].abs()) }
+  }
+}
+
+// Whether the noise level is the largest vertical motion in `noise`, measured from its mean.
+pub spec fn FirstMotion.has_level_of(self, noise: [Motion]) -> Bool {
+  identical(@rest, motion.mean(noise))
+    and (every sample in noise { not ((sample.up - @rest.up).abs() > @noise_level) })
+    and (@noise_level == 0.0
+      or any sample in noise { identical((sample.up - @rest.up).abs(), @noise_level) })
+}
+
+// Whether the peak is the top of the first swing in `arrival`, or is zero because none starts.
+pub spec fn FirstMotion.is_first_swing_of(self, arrival: [Motion], slack: Int) -> Bool {
+  heights = heights_above(@rest, arrival)
+  match first_start(heights, @noise_level, slack) {
+    some(start) => is_top(heights, start, @delay) and identical(@peak, arrival[@delay] - @rest)
+    none => @delay == 0 and @peak == motion.still
+  }
+}
+
 // `noise` ends just before the pick, and `arrival` starts at it. Returns none if there's too little
 // noise to measure.
 //
@@ -20,6 +63,10 @@ pub data FirstMotion {
 // the second swing of a weak arrival for its first.
 pub fn measure(noise: [Motion], arrival: [Motion], slack: Int) -> FirstMotion? {
   require not arrival.is_empty()
+
+  claim (result is none) == (noise.size < 2)
+  claim if result is some(first) { first.has_level_of(noise) }
+  claim if result is some(first) { first.is_first_swing_of(arrival, slack) }
 
   if noise.size < min_noise_samples { return none }
   rest = motion.mean(noise)
@@ -35,6 +82,8 @@ pub fn measure(noise: [Motion], arrival: [Motion], slack: Int) -> FirstMotion? {
 
 // Returns none if nothing counts as motion.
 fn swing_start(heights: [F64], noise_level: F64, slack: Int) -> Int? {
+  claim result == first_start(heights, noise_level, slack)
+
   for index, height in heights {
     threshold = if index < slack { noise_level } else { 0.0 }
     if height.abs() > threshold { return index }
@@ -45,8 +94,15 @@ fn swing_start(heights: [F64], noise_level: F64, slack: Int) -> Int? {
 
 // Returns where the height is greatest, from `start` until it next reaches or crosses zero.
 fn swing_peak(heights: [F64], start: Int) -> Int {
+  proved require 0 <= start < heights.size
+  claim is_top(heights, start, result)
+
   var peak = start
   for index in start..heights.size {
+    invariant start <= peak < max(index, start + 1)
+    invariant every done in start..index { heights[done].sign() == heights[start].sign() }
+    invariant every done in start..index { not (heights[done].abs() > heights[peak].abs()) }
+
     if heights[index].sign() != heights[start].sign() { break }
     if heights[index].abs() > heights[peak].abs() { peak = index }
   }
