@@ -60,6 +60,12 @@ pub fn analyze(record: Record, settings: Settings) -> Analysis {
 
   claim if succeeds and result.direction.answer is :undecided(low, high, _) { high == low + 1800 }
 
+  // The answer follows from the line of motion and the first motion that are reported with it.
+  claim if succeeds { result.direction.lies_along(result.polarization.axis) }
+  claim if succeeds {
+    result.direction.is_decided_by(result.polarization.axis, result.first_motion)
+  }
+
   span = choose_window(record, settings)
   noise_start = max(span.pick - sample_count(record, settings.noise), 0)
   noise = record.readings[noise_start..span.pick].map(each => settings.orientation.to_ground(each))

@@ -42,27 +42,6 @@ fn incidence_of(axis: Motion) -> Incidence { to_tenths(axis.horizontal().atan2(a
 
 // `ahead` is the heading of `axis`, which may point toward the source or away from it.
 fn choose(axis: Motion, ahead: BackAzimuth, incidence: Incidence, first: FirstMotion?) -> Answer {
-  // The source is never put on the side toward which the wave rises.
-  claim if result is :chosen(bearing) {
-    (axis.up < 0.0 and bearing == ahead) or (axis.up > 0.0 and (bearing - ahead).abs() == 1800)
-  }
-
-  // A first motion that's smaller than the noise, or can't be compared with it, decides nothing.
-  claim if first is some(seen) {
-    (result is :undecided(_, _, :below_noise)) == (seen.peak.up.abs() < seen.noise_level)
-  } else {
-    result is :undecided(_, _, :noise_unknown)
-  }
-
-  // Any other does decide, if it goes the same way along the axis as it does up or down.
-  claim if first is some(seen) and seen.peak.up.abs() >= seen.noise_level and incidence < 900 {
-    (result is :chosen(_)) == agrees(axis, seen.peak)
-  }
-
-  claim if result is :undecided(low, high, _) {
-    high == low + 1800 and (low == ahead or high == ahead)
-  }
-
   seen = first else return both(ahead, :noise_unknown)
   if seen.peak.up.abs() < seen.noise_level { return both(ahead, :below_noise) }
   if incidence == 900 or seen.peak.up == 0.0 { return both(ahead, :level) }
@@ -76,6 +55,10 @@ fn choose(axis: Motion, ahead: BackAzimuth, incidence: Incidence, first: FirstMo
   both(ahead, :contradicted)
 }
 
+fn both(ahead: BackAzimuth, doubt: Doubt) -> Answer {
+  :undecided(min(ahead, opposite(ahead)), max(ahead, opposite(ahead)), doubt)
+}
+
 // Whether the end of the axis that `peak` moves toward is its upper end if `peak` rises, and its
 // lower end if `peak` sinks.
 spec fn agrees(axis: Motion, peak: Motion) -> Bool {
@@ -84,12 +67,45 @@ spec fn agrees(axis: Motion, peak: Motion) -> Bool {
   (peak.up > 0.0 and rises) or (peak.up < 0.0 and sinks)
 }
 
-fn both(ahead: BackAzimuth, doubt: Doubt) -> Answer {
-  :undecided(min(ahead, opposite(ahead)), max(ahead, opposite(ahead)), doubt)
+// Whether the angles are those of `axis`. A chosen source is never on the side toward which the
+// wave rises, and two candidates are the line's two ends.
+pub spec fn Direction.lies_along(self, axis: Motion) -> Bool {
+  ahead = heading(axis)
+  @incidence == incidence_of(axis) and match @answer {
+    :chosen(bearing) =>
+      (axis.up < 0.0 and bearing == ahead) or (axis.up > 0.0 and (bearing - ahead).abs() == 1800)
+    :undecided(low, high, _) => high == low + 1800 and (low == ahead or high == ahead)
+  }
+}
+
+// Whether a back azimuth is chosen just when the first motion can choose one, and a doubt is the
+// true reason why not.
+pub spec fn Direction.is_decided_by(self, axis: Motion, first: FirstMotion?) -> Bool {
+  seen = first else return @answer is :undecided(_, _, :noise_unknown)
+  is_weak = seen.peak.up.abs() < seen.noise_level
+  is_level = @incidence == 900 or seen.peak.up == 0.0
+  match @answer {
+    :chosen(_) => not is_weak and not is_level and agrees(axis, seen.peak)
+    :undecided(_, _, :noise_unknown) => false
+    :undecided(_, _, :below_noise) => is_weak
+    :undecided(_, _, :level) => not is_weak and is_level
+    :undecided(_, _, :contradicted) => not is_weak and not is_level and not agrees(axis, seen.peak)
+  }
 }
 
 pub fn resolve(axis: Motion, first: FirstMotion?) -> Direction {
+  claim if succeeds { result.lies_along(axis) }
+  claim if succeeds { result.is_decided_by(axis, first) }
+  claim fails == (incidence_of(axis) == 0)
+
   incidence = incidence_of(axis)
   if incidence == 0 { fail StraightUp {} }
   Direction { answer: choose(axis, heading(axis), incidence, first), incidence }
+}
+
+// No first motion, however badly it's picked or measured, can turn a back azimuth around.
+pub proof fn never_reversed(axis: Motion, one: FirstMotion?, other: FirstMotion?) {
+  claim if resolve(axis, one) returns a and resolve(axis, other) returns b {
+    if a.answer is :chosen(_) and b.answer is :chosen(_) { a == b }
+  }
 }
