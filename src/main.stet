@@ -97,6 +97,19 @@ fn run(options: Options) {
   claim before io.save(saved, _) { would_overwrite(plot_path: saved) returned false }
   claim before io.save(saved, _) { is_sample_file(saved) returned false }
 
+  // What's analyzed is the record that was read, with the options that were given.
+  claim before analysis.analyze(analyzed, settings) {
+    (any read_record(_, _) returned samples { identical(analyzed, samples) })
+      and identical(settings, options.settings())
+  }
+
+  // What's printed is the report of that analysis, so it starts with its answer.
+  claim if succeeds {
+    any analysis.analyze(_, _) returned found {
+      io.printed() is some(out) and report.opening(found.direction).is_prefix_of(out)
+    }
+  }
+
   plot_path: Path = options.plot?.path() else "particle-motion.svg"
   redirected = redirected_file(options.record) catch e { fail Failure.bad_input("{e}") }
   is_record = would_overwrite(plot_path, options.record, redirected) catch e {
@@ -126,6 +139,11 @@ fn report_error(exit_code: u8, message: Str) -> u8 {
 }
 
 fn main() -> u8 {
+  // The one save in `run` is the only change to any file.
+  claim never uses files except [files.read, io.save]
+  claim never uses io.save except [run]
+  claim io.save.calls.size <= 1
+
   options = cli.read<Options>("backazimuth") catch e { return cli.report(e) }
   run(options) catch failure {
     return match failure {

@@ -1,7 +1,7 @@
 // Words an analysis for the person who asked for it.
 import printf
 import ./analysis { Analysis }
-import ./direction { Answer }
+import ./direction { Direction }
 import ./first_motion { FirstMotion }
 
 fn degrees_text(tenths: Int) -> Text { "{tenths / 10}.{tenths % 10}°" }
@@ -16,17 +16,6 @@ pub fn time_text(analysis: Analysis, index: Int) -> Text {
 // A record may be in counts or in meters, so this keeps four significant digits at any size.
 pub fn amplitude_text(amplitude: F64) -> Text { printf.format_double(amplitude, 'g', 4) }
 
-fn answer_lines(answer: Answer) -> List<Text> {
-  match answer {
-    :chosen(bearing) => ["back azimuth: {angle_text(bearing)}"]
-    :undecided(low, high, doubt) => [
-      "back azimuth: not chosen, because {doubt.message}",
-      "candidate: {angle_text(low)}",
-      "candidate: {angle_text(high)}",
-    ]
-  }
-}
-
 fn first_motion_lines(analysis: Analysis, first: FirstMotion) -> List<Text> {
   height = first.peak.up
   sense = if height > 0.0 { "up" } else { "down" }
@@ -35,16 +24,50 @@ fn first_motion_lines(analysis: Analysis, first: FirstMotion) -> List<Text> {
   ["first motion: {swing}", "noise level: {amplitude_text(first.noise_level)}"]
 }
 
+spec fn spelled(tenths: Int) -> [u8] {
+  "{tenths} tenths of a degree ({tenths / 10}.{tenths % 10}°)\n".bytes
+}
+
+// The lines that a report has to start with.
+pub spec fn opening(direction: Direction) -> [u8] {
+  bearings = match direction.answer {
+    :chosen(bearing) => "back azimuth: ".bytes + spelled(bearing)
+    :undecided(low, high, doubt) => "back azimuth: not chosen, because {doubt.message}\n".bytes
+      + "candidate: ".bytes
+      + spelled(low)
+      + "candidate: ".bytes
+      + spelled(high)
+  }
+
+  bearings + "incidence: ".bytes + spelled(direction.incidence)
+}
+
+fn direction_text(direction: Direction) -> Text {
+  claim result.bytes == opening(direction)
+
+  bearings = match direction.answer {
+    :chosen(bearing) => "back azimuth: {angle_text(bearing)}"
+    :undecided(low, high, doubt) => """
+      back azimuth: not chosen, because {doubt.message}
+      candidate: {angle_text(low)}
+      candidate: {angle_text(high)}
+      """
+  }
+
+  "{bearings}\nincidence: {angle_text(direction.incidence)}\n"
+}
+
 pub fn text(analysis: Analysis) -> Text {
-  var lines = answer_lines(analysis.direction.answer)
-  lines.push("incidence: {angle_text(analysis.direction.incidence)}")
+  claim opening(analysis.direction).is_prefix_of(result.bytes)
+
+  var lines = List<Text>()
   if analysis.first_motion is some(first) { lines += first_motion_lines(analysis, first) }
   lines.push("rectilinearity: {analysis.polarization.rectilinearity.to_fixed(3)}")
 
   window = analysis.window
   span = "{time_text(analysis, window.first)} to {time_text(analysis, window.last)}"
   lines.push("window: {span}, {window.size()} samples")
-  lines.join("\n") + "\n"
+  direction_text(analysis.direction) + lines.join("\n") + "\n"
 }
 
 pub fn headline(analysis: Analysis) -> Text {
