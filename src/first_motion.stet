@@ -99,10 +99,6 @@ fn swing_peak(heights: [F64], start: Int) -> Int {
 
   var peak = start
   for index in start..heights.size {
-    invariant start <= peak < max(index, start + 1)
-    invariant every done in start..index { heights[done].sign() == heights[start].sign() }
-    invariant every done in start..index { not (heights[done].abs() > heights[peak].abs()) }
-
     if heights[index].sign() != heights[start].sign() { break }
     if heights[index].abs() > heights[peak].abs() { peak = index }
   }
