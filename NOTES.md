@@ -1,6 +1,11 @@
 # Notes
 
 ## Open questions about the spec
+- **Should a line that's nearly vertical or horizontal choose at all?** Noise can tip such a line over,
+  which breaks rule 1, and the spec's one test, of the first vertical motion, doesn't notice. With a
+  synthetic wave ten times the noise, the chosen back azimuth was over 90° off in 9% of runs at an
+  incidence of 2°, and in 1 of 48 at 89.5°, but in none from 10° to 88°. Holding back would take a
+  limit on the angles' uncertainty, which the spec doesn't give, so today it chooses.
 - **Which way does the sensor lean?** A tilt and an azimuth are only two of the three angles that fix
   a sensor. It's taken to lean toward its azimuth, unless `--tilt-toward` says otherwise.
 - **What is the noise level?** It's taken to be the largest vertical motion before the pick, and not

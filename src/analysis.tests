@@ -6,6 +6,7 @@ import ./record { Reading }
 type Bearing = Int where 0 <= it < 3600
 type Slope = Int where 1 <= it < 900
 type ModerateSlope = Int where 150 <= it <= 700
+type ClearSlope = Int where 20 <= it <= 880
 type Lean = Int where 0 <= it <= 1800
 
 fn degrees(tenths: Int) -> F64 { F64(tenths) / 10.0 }
@@ -88,6 +89,24 @@ test "a weak wave or a poor pick never gives the opposite back azimuth" (
   if locate(quake, pick: 2.0 + F64(pick_error) / 1000.0).answer is :chosen(chosen) {
     expect separation(chosen, bearing) < 450
   }
+}
+
+// Closer to the vertical or the horizontal, noise can tip the line over. NOTES.md asks about that.
+test "a strong wave that's steep or shallow is never put on the wrong side" (
+  bearing: Bearing,
+  incidence: ClearSlope,
+  is_push: Bool,
+  seed: u64,
+) {
+  quake = Quake {
+    back_azimuth: degrees(bearing),
+    incidence: degrees(incidence),
+    amplitude: if is_push { 100.0 } else { -100.0 },
+    noise: 1.0,
+    seed,
+  }
+
+  if locate(quake).answer is :chosen(chosen) { expect separation(chosen, bearing) < 450 }
 }
 
 test "the record's units don't matter" {
