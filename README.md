@@ -47,25 +47,35 @@ the file `-` to read standard input.
 | `--plot FILE` | where to write the plots | particle-motion.svg |
 
 It exits with 0 for an answer or two candidates, 1 if it refuses the window or its motion, 2 for a
-bad option or record, and 3 if it can't write its output.
+bad option or record, or if the plots would replace a sample file, and 3 if it can't write its output.
 
 ## What's proved and what's tested
 
-Proved:
+Proved, of any run that doesn't panic:
 - The window lies inside the record, starts before it ends and holds at least the minimum. It has just
-  the samples asked for that the record has, and it's refused only for a true reason. Turning seconds
-  into samples is only tested.
-- No back azimuth is chosen if the measured first motion is smaller than the measured noise, or if the
-  noise couldn't be measured. The two candidates are then exactly half a turn apart. Measuring the
-  first motion and the noise is only tested.
+  the samples asked for that the record has, with each time taken to the nearest sample. Any such
+  window is accepted, though its motion may still be refused.
+- The line of motion is worked out from all of the window's samples, rotated, and from no others. The
+  rotation, the covariance and its axis are only tested.
+- The noise level is the largest vertical motion in the `--noise` seconds just before the pick, from
+  their mean. The first motion is the top of the first swing from the pick to the window's end, allowing
+  for `--pick-slack`. Working out the mean is only tested.
+- No back azimuth is chosen if the first motion is smaller than the noise, or if there are under two
+  samples of noise. Two candidates are always exactly half a turn apart, and the reason for them is true.
 - Otherwise one is chosen just when the first motion agrees with the line of motion and that line isn't
-  horizontal, and it's the one at the line's lower end. Finding the line, its heading and the
-  first motion's part along it is only tested.
-- Plots are saved only after the analysis has succeeded, and after a check has found that their file
-  isn't the record. That check itself is only tested.
+  horizontal. It's the one at the line's lower end, so no error in the first motion can reverse it.
+  The line's heading and incidence, and the first motion's part along it, are only tested.
+- The report starts with that back azimuth or those two candidates, and then the incidence, for the
+  record that was read. Reading the file, passing each option on, the wording of the reasons and the
+  report's other lines are only tested.
+- At most one file is written, and only after the analysis has succeeded, and after checks have found
+  that it's neither the record nor any other sample file. Those checks themselves are only tested, and
+  they don't see a file that's put there later in the run.
 
 Checked at run time, by their types: a back azimuth is from 0 to 3,599, and an incidence from 0 to 900.
 
-Only tested: reading the file, the rotation, the covariance and its axis, the report and the plots. The
-tests locate synthetic earthquakes from generated directions, sensor orientations and noise, and run a
-whole day at 100 samples a second. No record of a real earthquake has been tried.
+Only tested: all that the plots show, and that the answer points at the earthquake however the sensor
+lies. The tests locate synthetic earthquakes from generated directions, sensor orientations and noise,
+compare the analysis with an exact model, read the plotted paths back, and run a whole day at 100
+samples a second. No record of a real earthquake has been tried. Noise can reverse the back azimuth of
+a wave that's nearly vertical or nearly horizontal, as NOTES.md describes.
