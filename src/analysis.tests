@@ -1,4 +1,3 @@
-import arrays
 import random
 import ./quakes { Quake }
 import ./record { Reading }
@@ -189,18 +188,20 @@ fn expect_first_motion(found: Analysis, noise: [Counts], arrival: [Counts], slac
   expect (found.direction.answer is :undecided(_, _, :below_noise)) == (height.abs() < level)
 }
 
-// Returns a row of the covariance, times the number of samples squared.
+// Returns the covariance of two components, times the number of samples squared.
+fn covariance(samples: [Counts], row: Int, column: Int) -> Int {
+  samples.size * samples.sum(each => each[row] * each[column])
+    - samples.sum(each => each[row]) * samples.sum(each => each[column])
+}
+
 fn covariance_row(samples: [Counts], row: Int) -> Motion {
-  as_motion(arrays.map([0, 1, 2], column => {
-    samples.size * samples.sum(each => each[row] * each[column])
-      - samples.sum(each => each[row]) * samples.sum(each => each[column])
-  }))
+  as_motion([covariance(samples, row, 0), covariance(samples, row, 1), covariance(samples, row, 2)])
 }
 
 // The axis has to be an eigenvector of the samples' covariance, with the variance that the
 // rectilinearity implies.
 fn expect_line_of(samples: [Counts], line: Polarization) {
-  rows = arrays.map([0, 1, 2], row => covariance_row(samples, row))
+  rows = [0, 1, 2].map(row => covariance_row(samples, row))
   axis = line.axis
   image = Motion { up: rows[0].dot(axis), north: rows[1].dot(axis), east: rows[2].dot(axis) }
   (along, total) = (image.dot(axis), rows[0].up + rows[1].north + rows[2].east)
