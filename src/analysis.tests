@@ -108,6 +108,11 @@ test "a strong wave that's steep or shallow is never put on the wrong side" (
   if locate(quake).answer is :chosen(chosen) { expect separation(chosen, bearing) < 450 }
 }
 
+test "an S wave in the window doesn't turn the back azimuth around" {
+  quake = Quake { amplitude: each(100.0, -100.0), sv: each(500.0, -500.0) }
+  expect locate(quake).answer == :undecided(573, 2373, :contradicted)
+}
+
 test "the record's units don't matter" {
   amplitude = each(1e-310, 1e-9, 1e300)
   expect locate(Quake { amplitude, azimuth: 45.0, tilt: 45.0 })

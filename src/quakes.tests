@@ -9,6 +9,8 @@ pub data Quake {
   back_azimuth: F64 = 57.3,
   incidence: F64 = 30.0,
   amplitude: F64 = 100.0,  // A push is positive, and a pull is negative.
+  sv: F64 = 0.0,           // an S wave 0.3 s behind it, in the ray's vertical plane
+  sh: F64 = 0.0,           // and across that plane
   noise: F64 = 0.0,        // the most that noise adds to a component
   seed: u64 = 1,
   offset: F64 = 0.0,
@@ -22,21 +24,29 @@ fn pointing(heading: F64, from_vertical: F64) -> [F64; 3] {
   [down.cos(), down.sin() * around.cos(), down.sin() * around.sin()]
 }
 
+fn cosine(a: [F64; 3], b: [F64; 3]) -> F64 { a[0] * b[0] + a[1] * b[1] + a[2] * b[2] }
+
+fn wave(amplitude: F64, arrival: Int, index: Int) -> F64 {
+  age = F64(max(index - arrival, 0)) / 100.0
+  amplitude * (tau * 5.0 * age).sin() * (-4.0 * age).exp()
+}
+
 pub fn Quake.file(self) -> Text {
   travel = pointing(@back_azimuth + 180.0, @incidence)
+  sv_line = pointing(@back_azimuth + 180.0, @incidence + 90.0)
+  sh_line = pointing(@back_azimuth + 90.0, 90.0)
   components = [
     pointing(@azimuth, @tilt),
     pointing(@azimuth, @tilt + 90.0),
     pointing(@azimuth + 90.0, 90.0),
   ]
-  gains = components.map(axis => axis[0] * travel[0] + axis[1] * travel[1] + axis[2] * travel[2])
 
   var text = "rate 100\n", rng = random.new(@seed)
   for index in 0..300 {
-    age = F64(max(index - 200, 0)) / 100.0
-    wave = @amplitude * (tau * 5.0 * age).sin() * (-4.0 * age).exp()
-    for gain in gains {
-      text.add(" {wave * gain + @offset + @noise * (2.0 * rng.float() - 1.0)}")
+    (p, sv, sh) = (wave(@amplitude, 200, index), wave(@sv, 230, index), wave(@sh, 230, index))
+    for axis in components {
+      signal = p * cosine(axis, travel) + sv * cosine(axis, sv_line) + sh * cosine(axis, sh_line)
+      text.add(" {signal + @offset + @noise * (2.0 * rng.float() - 1.0)}")
     }
 
     text.add("\n")
