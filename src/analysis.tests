@@ -113,6 +113,29 @@ test "an S wave in the window doesn't turn the back azimuth around" {
   expect locate(quake).answer == :undecided(573, 2373, :contradicted)
 }
 
+// A later wave may drag the line of motion anywhere, but the first motion is still the P wave's.
+test "whatever follows a clean P wave, a chosen back azimuth is on the earthquake's side" (
+  bearing: Bearing,
+  incidence: Slope,
+  is_push: Bool,
+  shear: (i8, i8),
+  azimuth: Bearing,
+  tilt: Lean,
+) {
+  quake = Quake {
+    back_azimuth: degrees(bearing),
+    incidence: degrees(incidence),
+    amplitude: if is_push { 10.0 } else { -10.0 },
+    sv: F64(shear.0),
+    sh: F64(shear.1),
+    azimuth: degrees(azimuth),
+    tilt: degrees(tilt),
+  }
+
+  found = locate(quake) catch direction.StraightUp(_) { return }  // The waves may add up to that.
+  if found.answer is :chosen(chosen) { expect separation(chosen, bearing) <= 900 }
+}
+
 test "the record's units don't matter" {
   amplitude = each(1e-310, 1e-9, 1e300)
   expect locate(Quake { amplitude, azimuth: 45.0, tilt: 45.0 })
