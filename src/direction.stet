@@ -48,23 +48,38 @@ fn choose(axis: Motion, ahead: BackAzimuth, incidence: Incidence, first: FirstMo
 
   // A P wave comes from below. So if the ground first rises, it's being pushed away from the
   // source, and if it first sinks, it's being pulled toward it.
-  along = axis.dot(seen.peak)
-  toward_source = if seen.peak.up > 0.0 { -along } else { along }
-  if toward_source > 0.0 and axis.up < 0.0 { return :chosen(ahead) }
-  if toward_source < 0.0 and axis.up > 0.0 { return :chosen(opposite(ahead)) }
+  (along, level) = (axis.dot(seen.peak), level_part(axis, seen.peak))
+  (source_along, source_level) = if seen.peak.up > 0.0 { (-along, -level) } else { (along, level) }
+
+  // An S wave can tip the line over to the wrong side, and leave it at right angles to the first
+  // motion. So the two have to agree on the map as well, as far as the noise lets us tell.
+  margin = seen.noise_level
+  if axis.up < 0.0 and source_along > 0.0 and source_level >= -margin { return :chosen(ahead) }
+  if axis.up > 0.0 and source_along < 0.0 and source_level <= margin {
+    return :chosen(opposite(ahead))
+  }
+
   both(ahead, :contradicted)
+}
+
+// Returns how far `peak` goes on the map toward the heading of `axis`, which isn't vertical.
+fn level_part(axis: Motion, peak: Motion) -> F64 {
+  (axis.north * peak.north + axis.east * peak.east) / axis.horizontal()
 }
 
 fn both(ahead: BackAzimuth, doubt: Doubt) -> Answer {
   :undecided(min(ahead, opposite(ahead)), max(ahead, opposite(ahead)), doubt)
 }
 
-// Whether the end of the axis that `peak` moves toward is its upper end if `peak` rises, and its
-// lower end if `peak` sinks.
-spec fn agrees(axis: Motion, peak: Motion) -> Bool {
+// Whether the end of the axis that the first motion goes toward is its upper end if it rises, and
+// its lower end if it sinks. On the map, it mustn't go away from that end by more than the noise.
+spec fn agrees(axis: Motion, first: FirstMotion) -> Bool {
+  (peak, margin) = (first.peak, first.noise_level)
   rises = (axis.dot(peak) > 0.0 and axis.up > 0.0) or (axis.dot(peak) < 0.0 and axis.up < 0.0)
   sinks = (axis.dot(peak) > 0.0 and axis.up < 0.0) or (axis.dot(peak) < 0.0 and axis.up > 0.0)
-  (peak.up > 0.0 and rises) or (peak.up < 0.0 and sinks)
+  level = level_part(axis, peak)
+  ((peak.up > 0.0 and rises) or (peak.up < 0.0 and sinks))
+    and if axis.dot(peak) > 0.0 { level >= -margin } else { level <= margin }
 }
 
 // Whether the angles are those of `axis`. A chosen source is never on the side toward which the
@@ -85,11 +100,11 @@ pub spec fn Direction.is_decided_by(self, axis: Motion, first: FirstMotion?) -> 
   is_weak = seen.peak.up.abs() < seen.noise_level
   is_level = @incidence == 900 or seen.peak.up == 0.0
   match @answer {
-    :chosen(_) => not is_weak and not is_level and agrees(axis, seen.peak)
+    :chosen(_) => not is_weak and not is_level and agrees(axis, seen)
     :undecided(_, _, :noise_unknown) => false
     :undecided(_, _, :below_noise) => is_weak
     :undecided(_, _, :level) => not is_weak and is_level
-    :undecided(_, _, :contradicted) => not is_weak and not is_level and not agrees(axis, seen.peak)
+    :undecided(_, _, :contradicted) => not is_weak and not is_level and not agrees(axis, seen)
   }
 }
 

@@ -54,6 +54,14 @@ test "a first motion that points to the other side decides nothing" {
     == :undecided(100, 1900, :contradicted)
 }
 
+test "on the map, only a first motion that beats the noise can contradict the line" {
+  // The line puts the source to the north, and a first motion up and to the north doesn't.
+  axis = ray(0.0, 10.0) * each(1.0, -1.0)
+  peak = Motion { up: 9.0, north: 2.0, east: 5.0 } * each(1.0, -1.0)
+  expect resolve(axis, first(peak, 2.01)).answer == :chosen(0)
+  expect resolve(axis, first(peak, 1.99)).answer == :undecided(0, 1800, :contradicted)
+}
+
 test "vertical motion has no back azimuth" {
   travel = ray(10.0, each(0.0, 0.04))
   expect resolve(travel, first(travel, 0.0)) fails StraightUp {}
