@@ -150,6 +150,24 @@ test "--pick-slack says how many samples may be passed over, which is 2 by defau
   })
 }
 
+test "a first motion as large as the noise chooses, whichever way the sensor faces" with scenarios {
+  // The noise's mean is 1, so its level is 4, and so is the first motion.
+  input = "rate 1\n" + [3, 2, 2, 0, 1, -3, 2, 1, 1, 5, -50].map(z => "{z} {-z} 0\n").join("")
+  with_tool(() => {
+    options = "--pick 7 --noise 7 --after 3 --min-samples 2 --tilt 0 --azimuth 91"
+    expect run_command("- {options}", input: input).stdout.starts_with("back azimuth: 910 tenths")
+  })
+}
+
+test "ground at rest isn't a first motion, in a record with decimals" with scenarios {
+  input = "rate 1\n" + [0.7, 0.1, 0.4, 0.4, 0.4, 0.4, -5.0].map(z => "{z} {-z} 0\n").join("")
+  with_tool(() => {
+    options = "--pick 3 --noise 3 --after 3 --min-samples 2 {upright}"
+    stdout = run_command("- {options}", input: input).stdout
+    expect stdout.starts_with("back azimuth: 0 tenths") and stdout.contains("down 5.4 at 6 s")
+  })
+}
+
 test "the direction comes from the whole window, and from nothing outside it" with scenarios {
   // The ground moves east just before the pick, and north after it. The first and last samples
   // would swamp both.
