@@ -278,3 +278,51 @@ test "the window, the noise and the first motion agree with an exact model, at e
     )
   }
 }
+
+// Returns what a sensor that leans toward its azimuth reads, if one count is `unit`.
+fn recorded_by(ground: [Counts], azimuth: F64, tilt: F64, unit: F64) -> Record {
+  axes = quakes.sensor_axes(azimuth, tilt)
+  readings = ground.map(counts => {
+    moved = [F64(counts[0]) * unit, F64(counts[1]) * unit, F64(counts[2]) * unit]
+    Reading {
+      z: quakes.dot(axes[0], moved),
+      h1: quakes.dot(axes[1], moved),
+      h2: quakes.dot(axes[2], moved),
+    }
+  })
+
+  Record { rate: 4.0, readings }
+}
+
+test "ties go as they do in whole counts, however the sensor lies and whatever its units" (
+  seed: u64,
+  azimuth: Bearing,
+  tilt: Lean,
+  noise: Length,
+  slack: Slack,
+) {
+  ground = random_ground(seed)
+  unit = each(1.0, 0.1, 1.37e-9)
+  record = recorded_by(ground, degrees(azimuth), degrees(tilt), unit)
+  for pick in 0..model_samples {
+    exact = Settings {
+      orientation: lying_sensor,
+      pick: F64(pick) / 4.0,
+      before: 9.0,
+      after: 9.0,
+      min_samples: 2,
+      noise: F64(noise) / 4.0,
+      pick_slack: slack,
+    }
+
+    expected = analyze(recorded(ground), exact) catch direction.StraightUp(_) { return }
+    orientation = Orientation(degrees(azimuth), degrees(tilt), degrees(azimuth))
+    found = analyze(record, Settings { ..exact, orientation })
+    expect found.direction == expected.direction
+    if (found.first_motion, expected.first_motion) is (some(first), some(whole)) {
+      expect first.delay == whole.delay
+      expect (first.peak.up / unit).is_near(whole.peak.up, 1e-9 * whole.peak.up.abs())
+      expect (first.noise_level / unit).is_near(whole.noise_level, 1e-9 * whole.noise_level)
+    }
+  }
+}

@@ -24,7 +24,12 @@ fn pointing(heading: F64, from_vertical: F64) -> [F64; 3] {
   [down.cos(), down.sin() * around.cos(), down.sin() * around.sin()]
 }
 
-fn cosine(a: [F64; 3], b: [F64; 3]) -> F64 { a[0] * b[0] + a[1] * b[1] + a[2] * b[2] }
+// Returns Z, H1 and H2 of a sensor that leans toward its azimuth.
+pub fn sensor_axes(azimuth: F64, tilt: F64) -> [[F64; 3]; 3] {
+  [pointing(azimuth, tilt), pointing(azimuth, tilt + 90.0), pointing(azimuth + 90.0, 90.0)]
+}
+
+pub fn dot(a: [F64; 3], b: [F64; 3]) -> F64 { a[0] * b[0] + a[1] * b[1] + a[2] * b[2] }
 
 fn wave(amplitude: F64, arrival: Int, index: Int) -> F64 {
   age = F64(max(index - arrival, 0)) / 100.0
@@ -35,17 +40,13 @@ pub fn Quake.file(self) -> Text {
   travel = pointing(@back_azimuth + 180.0, @incidence)
   sv_line = pointing(@back_azimuth + 180.0, @incidence + 90.0)
   sh_line = pointing(@back_azimuth + 90.0, 90.0)
-  components = [
-    pointing(@azimuth, @tilt),
-    pointing(@azimuth, @tilt + 90.0),
-    pointing(@azimuth + 90.0, 90.0),
-  ]
+  components = sensor_axes(@azimuth, @tilt)
 
   var text = "rate 100\n", rng = random.new(@seed)
   for index in 0..300 {
     (p, sv, sh) = (wave(@amplitude, 200, index), wave(@sv, 230, index), wave(@sh, 230, index))
     for axis in components {
-      signal = p * cosine(axis, travel) + sv * cosine(axis, sv_line) + sh * cosine(axis, sh_line)
+      signal = p * dot(axis, travel) + sv * dot(axis, sv_line) + sh * dot(axis, sh_line)
       text.add(" {signal + @offset + @noise * (2.0 * rng.float() - 1.0)}")
     }
 
