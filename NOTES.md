@@ -37,6 +37,8 @@
   first `--pick-slack` samples start that swing only if they're larger than the noise. If no swing
   starts, the first motion is zero.
 - A first motion exactly as large as the noise does choose.
+- In measuring those two, a difference of up to 1e-13 of their largest sample is rounding, and
+  doesn't count.
 - Neither candidate is chosen if, on the map, the first motion puts the source on the other side
   from the line's lower end, by more than the noise level.
 - If the incidence rounds to 90.0°, or there's no vertical first motion, neither candidate is chosen.

@@ -116,6 +116,14 @@ pub fn analyze(record: Record, settings: Settings) -> Analysis {
     first.is_first_swing_of(arrival, settings.pick_slack)
   }
 
+  // What those two allow for rounding comes from the same samples.
+  claim if succeeds and result.first_motion is some(first) {
+    pick = result.window.pick
+    length = min(sample_count(record, settings.noise), pick)
+    arrival = result.path[pick - result.window.first..]
+    first.has_blur_of(rotated(record, settings, pick - length, pick), arrival)
+  }
+
   // No back azimuth is chosen unless the noise was measured, and the first motion isn't below it.
   claim if succeeds and result.direction.answer is :chosen(_) {
     result.first_motion is some(first) and not (first.peak.up.abs() < first.noise_level)

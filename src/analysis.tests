@@ -136,6 +136,27 @@ test "whatever follows a clean P wave, a chosen back azimuth is on the earthquak
   if found.answer is :chosen(chosen) { expect separation(chosen, bearing) <= 900 }
 }
 
+test "with no noise, rounding doesn't show as noise or contradict a vertical first motion" (
+  azimuth: Bearing,
+  tilt: Lean,
+) {
+  // The ground moves only horizontally until it rises, and then swings down and to the north.
+  ground: List<Counts> = [[7, 3, 1], [7, -3, -1], [7, 5, 5], [9, 0, 0], [-50, 40, 0]]
+  settings = Settings {
+    orientation: Orientation(degrees(azimuth), degrees(tilt), degrees(azimuth)),
+    pick: 0.5,
+    before: 0.0,
+    after: 9.0,
+    min_samples: 2,
+    noise: 9.0,
+    pick_slack: 0,
+  }
+
+  found = analyze(recorded_by(ground, degrees(azimuth), degrees(tilt), 1.0), settings)
+  expect found.first_motion is some(first) and (first.noise_level, first.delay) == (0.0, 1)
+  expect found.direction.answer is :chosen(_)
+}
+
 test "the record's units don't matter" {
   amplitude = each(1e-310, 1e-9, 1e300)
   expect locate(Quake { amplitude, azimuth: 45.0, tilt: 45.0 })

@@ -53,7 +53,7 @@ fn choose(axis: Motion, ahead: BackAzimuth, incidence: Incidence, first: FirstMo
 
   // An S wave can tip the line over to the wrong side, and leave it at right angles to the first
   // motion. So the two have to agree on the map as well, as far as the noise lets us tell.
-  margin = seen.noise_level
+  margin = seen.noise_level + seen.blur
   if axis.up < 0.0 and source_along > 0.0 and source_level >= -margin { return :chosen(ahead) }
   if axis.up > 0.0 and source_along < 0.0 and source_level <= margin {
     return :chosen(opposite(ahead))
@@ -74,7 +74,7 @@ fn both(ahead: BackAzimuth, doubt: Doubt) -> Answer {
 // Whether the end of the axis that the first motion goes toward is its upper end if it rises, and
 // its lower end if it sinks. On the map, it mustn't go away from that end by more than the noise.
 spec fn agrees(axis: Motion, first: FirstMotion) -> Bool {
-  (peak, margin) = (first.peak, first.noise_level)
+  (peak, margin) = (first.peak, first.noise_level + first.blur)
   rises = (axis.dot(peak) > 0.0 and axis.up > 0.0) or (axis.dot(peak) < 0.0 and axis.up < 0.0)
   sinks = (axis.dot(peak) > 0.0 and axis.up < 0.0) or (axis.dot(peak) < 0.0 and axis.up > 0.0)
   level = level_part(axis, peak)

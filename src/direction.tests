@@ -9,7 +9,13 @@ fn ray(back_azimuth_degrees: F64, incidence_degrees: F64) -> Motion {
 }
 
 fn first(peak: Motion, noise_level: F64) -> FirstMotion {
-  FirstMotion { rest: Motion { up: 0.0, north: 0.0, east: 0.0 }, noise_level, peak, delay: 0 }
+  FirstMotion {
+    rest: Motion { up: 0.0, north: 0.0, east: 0.0 },
+    noise_level,
+    peak,
+    delay: 0,
+    blur: 0.0,
+  }
 }
 
 test "a push and a pull both point at the source, from either end of the axis" {

@@ -4,17 +4,27 @@ import ./motion { Motion }
 // A single sample is its own mean, so it would show no noise at all.
 const min_noise_samples = 2
 
+// Reading, rotating and averaging samples rounds them by far less than this fraction of the largest
+// one, and a digitizer's step is far more.
+const rounding = 1e-13
+
 // Everything is measured from `rest`, so a sensor's constant offset doesn't count as motion.
 pub data FirstMotion {
   rest: Motion,      // the mean of the noise
   noise_level: F64,  // the largest vertical motion in the noise
   peak: Motion,      // the motion at the top of the first vertical swing, or zero if none starts
   delay: Int,        // how many samples after the pick that is
+  blur: F64,         // Lengths that differ by no more than this are equal, but for rounding.
 }
 
-// How far each sample is above `rest`.
-spec fn heights_above(rest: Motion, samples: [Motion]) -> [F64] {
-  samples.map(sample => sample.up - rest.up)
+fn blur_of(noise: [Motion], arrival: [Motion]) -> F64 {
+  rounding * max(motion.reach(noise, motion.still), motion.reach(arrival, motion.still))
+}
+
+// Returns zero or the noise level if only rounding keeps `height` from being that.
+fn settled(height: F64, noise_level: F64, blur: F64) -> F64 {
+  if height.abs() <= blur { return 0.0 }
+  if (height.abs() - noise_level).abs() <= blur { noise_level * height.sign() } else { height }
 }
 
 // The first sample that moves, and is either past the slack or larger than the noise.
@@ -31,26 +41,39 @@ spec fn is_one_swing(heights: [F64], start: Int, last: Int) -> Bool {
     and every index in start + 1..last + 1 { heights[index].sign() == heights[start].sign() }
 }
 
-// Whether `top` is in the swing that begins at `start`, and nothing in that swing is larger.
-spec fn is_top(heights: [F64], start: Int, top: Int) -> Bool {
+// Whether `top` is in the swing that begins at `start`, and nothing in that swing is larger by more
+// than `blur`.
+spec fn is_top(heights: [F64], start: Int, top: Int, blur: F64) -> Bool {
   is_one_swing(heights, start, top) and every index in start..heights.size {
-    if is_one_swing(heights, start, index) { not (heights[index].abs() > heights[top].abs()) }
+    if is_one_swing(heights, start, index) {
+      not (heights[index].abs() > heights[top].abs() + blur)
+    }
   }
 }
 
-// Whether the noise level is the largest vertical motion in `noise`, measured from its mean.
+// Whether the allowance for rounding is the one for these samples.
+pub spec fn FirstMotion.has_blur_of(self, noise: [Motion], arrival: [Motion]) -> Bool {
+  identical(@blur, blur_of(noise, arrival))
+}
+
+// Whether the noise level is the largest vertical motion in `noise`, measured from its mean. It may
+// be zero if that's only rounding.
 pub spec fn FirstMotion.has_level_of(self, noise: [Motion]) -> Bool {
   identical(@rest, motion.mean(noise))
-    and (every sample in noise { not ((sample.up - @rest.up).abs() > @noise_level) })
+    and (every sample in noise {
+      size = (sample.up - @rest.up).abs()
+      not (size > @noise_level and size > @blur)
+    })
     and (@noise_level == 0.0
       or any sample in noise { identical((sample.up - @rest.up).abs(), @noise_level) })
 }
 
 // Whether the peak is the top of the first swing in `arrival`, or is zero because none starts.
 pub spec fn FirstMotion.is_first_swing_of(self, arrival: [Motion], slack: Int) -> Bool {
-  heights = heights_above(@rest, arrival)
+  heights = arrival.map(sample => settled(sample.up - @rest.up, @noise_level, @blur))
   match first_start(heights, @noise_level, slack) {
-    some(start) => is_top(heights, start, @delay) and identical(@peak, arrival[@delay] - @rest)
+    some(start) => is_top(heights, start, @delay, @blur)
+      and identical(@peak, Motion { ..arrival[@delay] - @rest, up: heights[@delay] })
     none => @delay == 0 and @peak == motion.still
   }
 }
@@ -65,19 +88,22 @@ pub fn measure(noise: [Motion], arrival: [Motion], slack: Int) -> FirstMotion? {
   require not arrival.is_empty()
 
   claim (result is none) == (noise.size < 2)
+  claim if result is some(first) { first.has_blur_of(noise, arrival) }
   claim if result is some(first) { first.has_level_of(noise) }
   claim if result is some(first) { first.is_first_swing_of(arrival, slack) }
 
   if noise.size < min_noise_samples { return none }
-  rest = motion.mean(noise)
+  (rest, blur) = (motion.mean(noise), blur_of(noise, arrival))
   var noise_level = 0.0
   for sample in noise { noise_level = max(noise_level, (sample.up - rest.up).abs()) }
+  if noise_level <= blur { noise_level = 0.0 }
 
-  heights = arrival.map(sample => sample.up - rest.up)
+  heights = arrival.map(sample => settled(sample.up - rest.up, noise_level, blur))
   start = swing_start(heights, noise_level, slack)
-    else return FirstMotion { rest, noise_level, peak: motion.still, delay: 0 }
-  delay = swing_peak(heights, start)
-  FirstMotion { rest, noise_level, peak: arrival[delay] - rest, delay }
+    else return FirstMotion { rest, noise_level, peak: motion.still, delay: 0, blur }
+  delay = swing_peak(heights, start, blur)
+  peak = Motion { ..arrival[delay] - rest, up: heights[delay] }
+  FirstMotion { rest, noise_level, peak, delay, blur }
 }
 
 // Returns none if nothing counts as motion.
@@ -92,15 +118,17 @@ fn swing_start(heights: [F64], noise_level: F64, slack: Int) -> Int? {
   none
 }
 
-// Returns where the height is greatest, from `start` until it next reaches or crosses zero.
-fn swing_peak(heights: [F64], start: Int) -> Int {
+// Returns where the height is greatest, from `start` until it next reaches or crosses zero. Of
+// two that are equal, that's the earlier.
+fn swing_peak(heights: [F64], start: Int, blur: F64) -> Int {
   proved require 0 <= start < heights.size
-  claim is_top(heights, start, result)
+  require blur >= 0.0
+  claim is_top(heights, start, result, blur)
 
   var peak = start
   for index in start..heights.size {
     if heights[index].sign() != heights[start].sign() { break }
-    if heights[index].abs() > heights[peak].abs() { peak = index }
+    if heights[index].abs() > heights[peak].abs() + blur { peak = index }
   }
 
   peak

@@ -38,7 +38,17 @@ test "the noise and the first motion are measured from the noise's mean" {
   rest = Motion { up: 1000.0, north: -50.0, east: 7.0 }
   peak = Motion { up: -4.0, north: 1.0, east: 2.0 }
   noise = vertical([1.0, -3.0, 0.0, 2.0]).map(sample => sample + rest)
-  expect measure(noise, [rest + peak], 0) == FirstMotion { rest, noise_level: 3.0, peak, delay: 0 }
+  first = measure(noise, [rest + peak], 0) else panic("there's enough noise")
+  expect (first.rest, first.noise_level, first.peak, first.delay) == (rest, 3.0, peak, 0)
+}
+
+test "one count isn't taken for rounding, even at the end of a 32-bit digitizer's range" {
+  noise = vertical([2.0, -2.0].map(count => 2e9 + count))
+  for height in [1.0, 2.0, 3.0] {
+    first = measure(noise, vertical([2e9 + height - 1.0, 2e9 + height]), 0)
+      else panic("there's enough noise")
+    expect (first.delay, first.peak.up, first.noise_level) == (1, height, 2.0)
+  }
 }
 
 test "in whole counts, rounding neither starts a swing nor breaks a tie with the noise" {
