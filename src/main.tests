@@ -1,6 +1,7 @@
 // These tests run the real main on a simulated machine.
 import server/scenarios {
   CommandResult, check_all_or_nothing, check_concurrent, read_file, write_file, run_command,
+  start_command,
 }
 import ./quakes { Quake }
 
@@ -287,6 +288,21 @@ test "a record that's piped in isn't overwritten either" with scenarios {
     expect run_command("- --pick 2 {option} {upright}", input: contents)
       == failure(2, "the plots would overwrite a sample file")
     expect read_file("./{name}") == contents
+  })
+}
+
+// As in `fetch | tee record | backazimuth - --plot record`.
+test "nor is a record that's saved while it's being piped in" with scenarios {
+  contents = Quake {}.file()
+  with_tool(() => {
+    tool = start_command("- --pick 2 --plot record {upright}")
+    expect tool.wait_for_exit(1s) is none
+    write_file("record", contents)
+    tool.type_text(contents)
+    tool.close_input()
+    expect tool.wait_for_exit(1s) == 2
+    expect tool.stderr() == "backazimuth: the plots would overwrite a sample file\n"
+    expect read_file("record") == contents
   })
 }
 
