@@ -97,6 +97,11 @@ fn run(options: Options) {
   claim before io.save(saved, _) { would_overwrite(plot_path: saved) returned false }
   claim before io.save(saved, _) { is_sample_file(saved) returned false }
 
+  // That file may fill up while the input is awaited, so only a look after the analysis counts.
+  claim before io.save(saved, _) {
+    after analysis.analyze(_, _) returned _ { is_sample_file(saved) returned false }
+  }
+
   // What's analyzed is the record that was read, with the options that were given.
   claim before analysis.analyze(analyzed, settings) {
     (any read_record(_, _) returned samples { identical(analyzed, samples) })
