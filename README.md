@@ -70,7 +70,7 @@ Proved, of any run that doesn't panic:
   report's other lines are only tested.
 - At most one file is written, and only after the analysis has succeeded, and after checks have found
   that it's neither the record nor any other sample file. Those checks themselves are only tested, and
-  they don't see a file that's put there later in the run.
+  they don't see a file that's put there during the save.
 
 Checked at run time, by their types: a back azimuth is from 0 to 3,599, and an incidence from 0 to 900.
 

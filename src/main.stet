@@ -95,9 +95,8 @@ fn run(options: Options) {
   // Plots are saved only for a record that wasn't refused, and never over a file that may be it.
   claim before io.save(_, _) { analysis.analyze returned _ }
   claim before io.save(saved, _) { would_overwrite(plot_path: saved) returned false }
-  claim before io.save(saved, _) { is_sample_file(saved) returned false }
 
-  // That file may fill up while the input is awaited, so only a look after the analysis counts.
+  // Nor over any sample file. One may be saved while the input is awaited, so it's looked for last.
   claim before io.save(saved, _) {
     after analysis.analyze(_, _) returned _ { is_sample_file(saved) returned false }
   }
@@ -125,14 +124,16 @@ fn run(options: Options) {
     fail Failure.bad_input("the plots would overwrite the record")
   }
 
+  samples = read_record(options.record, redirected) catch e { fail Failure.bad_input("{e}") }
+  found = analysis.analyze(samples, options.settings()) catch e { fail Failure.refused("{e}") }
+  figure = plot.svg(found)
+
   has_samples = is_sample_file(plot_path) catch e { fail Failure.write_failed("{e}") }
   if has_samples {
     fail Failure.bad_input("the plots would overwrite a sample file")
   }
 
-  samples = read_record(options.record, redirected) catch e { fail Failure.bad_input("{e}") }
-  found = analysis.analyze(samples, options.settings()) catch e { fail Failure.refused("{e}") }
-  io.save(plot_path, plot.svg(found)) catch e { fail Failure.write_failed("{e}") }
+  io.save(plot_path, figure) catch e { fail Failure.write_failed("{e}") }
   io.write_stdout(report.text(found)) catch e {
     fail Failure.write_failed("the output is incomplete: {e}")
   }
