@@ -190,6 +190,15 @@ test "a pick with no noise before it gives both candidates" with scenarios {
   })
 }
 
+test "a pick after a steep wave has ended isn't told that the motion is horizontal" with scenarios {
+  reason = "the ground doesn't move up or down from the pick to the window's end"
+  with_tool(() => {
+    stdout = report_on([9, -9, 0, 0, 0, 0], "--pick 0.4 --before 0.4 --noise 0.2")
+    expect stdout.contains("incidence: 450 ")
+    expect stdout.starts_with("back azimuth: not chosen, because {reason}\n")
+  })
+}
+
 test "motion with no back azimuth is refused with the reason" with scenarios {
   with_tool(() => {
     expect run_upright("in --pick 1") == failure(1, "the ground doesn't move in the window")
