@@ -113,6 +113,9 @@ pub fn resolve(axis: Motion, first: FirstMotion?) -> Direction {
   claim if succeeds { result.is_decided_by(axis, first) }
   claim fails == (incidence_of(axis) == 0)
 
+  // Motion is only called horizontal if the incidence that's printed says so too.
+  claim if succeeds and result.answer is :undecided(_, _, :level) { result.incidence == 900 }
+
   incidence = incidence_of(axis)
   if incidence == 0 { fail StraightUp {} }
   Direction { answer: choose(axis, heading(axis), incidence, first), incidence }
