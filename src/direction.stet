@@ -14,6 +14,7 @@ pub table Doubt | message: Str {
   noise_unknown | "the noise can't be measured from fewer than two samples before the pick"
   below_noise   | "the first motion is smaller than the noise"
   level         | "the motion is horizontal, so there's no up or down to go by"
+  no_swing      | "the ground doesn't move up or down from the pick to the window's end"
   contradicted  | "the first motion and the window's motion disagree about where the source is"
 }
 
@@ -44,7 +45,8 @@ fn incidence_of(axis: Motion) -> Incidence { to_tenths(axis.horizontal().atan2(a
 fn choose(axis: Motion, ahead: BackAzimuth, incidence: Incidence, first: FirstMotion?) -> Answer {
   seen = first else return both(ahead, :noise_unknown)
   if seen.peak.up.abs() < seen.noise_level { return both(ahead, :below_noise) }
-  if incidence == 900 or seen.peak.up == 0.0 { return both(ahead, :level) }
+  if incidence == 900 { return both(ahead, :level) }
+  if seen.peak.up == 0.0 { return both(ahead, :no_swing) }
 
   // A P wave comes from below. So if the ground first rises, it's being pushed away from the
   // source, and if it first sinks, it's being pulled toward it.
@@ -98,13 +100,15 @@ pub spec fn Direction.lies_along(self, axis: Motion) -> Bool {
 pub spec fn Direction.is_decided_by(self, axis: Motion, first: FirstMotion?) -> Bool {
   seen = first else return @answer is :undecided(_, _, :noise_unknown)
   is_weak = seen.peak.up.abs() < seen.noise_level
-  is_level = @incidence == 900 or seen.peak.up == 0.0
+  is_level = @incidence == 900
   match @answer {
     :chosen(_) => not is_weak and not is_level and agrees(axis, seen)
     :undecided(_, _, :noise_unknown) => false
     :undecided(_, _, :below_noise) => is_weak
     :undecided(_, _, :level) => not is_weak and is_level
-    :undecided(_, _, :contradicted) => not is_weak and not is_level and not agrees(axis, seen)
+    :undecided(_, _, :no_swing) => not is_weak and not is_level and seen.peak.up == 0.0
+    :undecided(_, _, :contradicted) =>
+      not is_weak and not is_level and seen.peak.up != 0.0 and not agrees(axis, seen)
   }
 }
 
@@ -112,9 +116,6 @@ pub fn resolve(axis: Motion, first: FirstMotion?) -> Direction {
   claim if succeeds { result.lies_along(axis) }
   claim if succeeds { result.is_decided_by(axis, first) }
   claim fails == (incidence_of(axis) == 0)
-
-  // Motion is only called horizontal if the incidence that's printed says so too.
-  claim if succeeds and result.answer is :undecided(_, _, :level) { result.incidence == 900 }
 
   incidence = incidence_of(axis)
   if incidence == 0 { fail StraightUp {} }

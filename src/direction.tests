@@ -52,7 +52,11 @@ test "horizontal motion decides nothing, even with no noise" {
   level = ray(10.0, 89.99)
   expect resolve(level, first(level, 0.0))
     == Direction { answer: :undecided(100, 1900, :level), incidence: 900 }
-  expect resolve(ray(10.0, 30.0), first(level * 0.0, 0.0)).answer == :undecided(100, 1900, :level)
+}
+
+test "nor does a first motion of zero" {
+  expect resolve(ray(10.0, 30.0), first(motion.still, 0.0)).answer
+    == :undecided(100, 1900, :no_swing)
 }
 
 test "a first motion that points to the other side decides nothing" {
