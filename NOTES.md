@@ -1,11 +1,28 @@
 # Notes
 
 ## Open questions about the spec
+- **How closely should the first motion have to follow the line of motion?** An S wave in the window
+  drags the line away, which breaks rule 1. Today neither is chosen only if the two are over 90° apart
+  in space, or point opposite ways on the map by more than the noise. With a synthetic S wave five
+  times the P wave, an SH wave still gave an answer near 90° off in 80% of runs. An SV wave reversed
+  it in 20% when the P wave was four times the noise, and in 0.1% at ten times. A limit such as 45°
+  would hold back most of those, and some right answers for weak waves.
+- **Should drift be taken out first?** The spec has no filter, so there's none. But the sample at the
+  pick is the farthest that a steady drift has gone, so it beats the noise. A record with no earthquake,
+  which drifted by twice its noise each second, got a chosen back azimuth in 99% of runs. Taking out
+  the noise's trend would stop that, and would change every reported first motion and noise level.
 - **Should a line that's nearly vertical or horizontal choose at all?** Noise can tip such a line over,
   which breaks rule 1, and the spec's one test, of the first vertical motion, doesn't notice. With a
   synthetic wave ten times the noise, the chosen back azimuth was over 90° off in 9% of runs at an
   incidence of 2°, and in 1 of 48 at 89.5°, but in none from 10° to 88°. Holding back would take a
   limit on the angles' uncertainty, which the spec doesn't give, so today it chooses.
+- **Should the pick be trusted to the sample?** By default its first two samples are passed over if
+  they're within the noise. So a weak first swing that short, as at a low rate, is missed, and the
+  second swing chooses despite rule 3. `--pick-slack 0` rules that out, but gave two candidates for half
+  of the strong waves that were picked at their onset. Either way, a sample of noise at the pick that
+  beats all those before it is taken for the first motion.
+- **Should the plots replace only an SVG file?** Today they replace anything but the record and other
+  sample files. So `gunzip -c r.gz | backazimuth - --plot r.gz` loses r.gz, despite rule 6.
 - **Which way does the sensor lean?** A tilt and an azimuth are only two of the three angles that fix
   a sensor. It's taken to lean toward its azimuth, unless `--tilt-toward` says otherwise.
 - **What is the noise level?** It's taken to be the largest vertical motion before the pick, and not
@@ -37,8 +54,8 @@
   first `--pick-slack` samples start that swing only if they're larger than the noise. If no swing
   starts, the first motion is zero.
 - A first motion exactly as large as the noise does choose.
-- In measuring those two, a difference of up to 1e-13 of their largest sample is rounding, and
-  doesn't count.
+- In measuring the noise and the first motion, a difference of up to 1e-13 of the largest sample in the
+  noise, or in the window from the pick on, is rounding and doesn't count.
 - Neither candidate is chosen if, on the map, the first motion puts the source on the other side
   from the line's lower end, by more than the noise level.
 - If the incidence rounds to 90.0°, or there's no vertical first motion, neither candidate is chosen.

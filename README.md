@@ -20,6 +20,10 @@ That writes the three plots, side by side, to particle-motion.svg, and prints:
 The back azimuth is clockwise from north, and the incidence is from the vertical. Rectilinearity is 1
 for motion along a line, and the lower it is, the less the angles mean. If the first motion is smaller
 than the noise, as it is here with `--pick 1.9`, you get two `candidate:` lines and no choice.
+You get them too if the first motion and the line disagree about which side the source is on.
+
+Set `--after` so that the window ends before the S wave, and filter out any drift beforehand. Either
+can give a wrong back azimuth with a high rectilinearity.
 
 ## The sample file
 
@@ -59,23 +63,27 @@ Proved, of any run that doesn't panic:
   rotation, the covariance and its axis are only tested.
 - The noise level is the largest vertical motion in the `--noise` seconds just before the pick, from
   their mean. The first motion is the top of the first swing from the pick to the window's end, allowing
-  for `--pick-slack`. Working out the mean is only tested.
+  for `--pick-slack`. Both allow for rounding. Working out the mean and that allowance, and taking a
+  height that's within it to be zero or the noise level, are only tested.
 - No back azimuth is chosen if the first motion is smaller than the noise, or if there are under two
-  samples of noise. Two candidates are always exactly half a turn apart, and the reason for them is true.
-- Otherwise one is chosen just when the first motion agrees with the line of motion and that line isn't
-  horizontal. It's the one at the line's lower end, so no error in the first motion can reverse it.
-  The line's heading and incidence, and the first motion's part along it, are only tested.
+  samples of noise. Two candidates are always exactly half a turn apart, and the reason for them follows
+  from the first motion, the noise and the line of motion.
+- Otherwise one is chosen just when the line isn't horizontal and the first motion agrees with it, both
+  in space and, to within the noise, on the map. It's the one at the line's lower end, so no error in
+  the first motion can reverse it, though an error in the line can. The line's heading and incidence,
+  and the first motion's parts along it, are only tested.
 - The report starts with that back azimuth or those two candidates, and then the incidence, for the
   record that was read. Reading the file, passing each option on, the wording of the reasons and the
   report's other lines are only tested.
 - At most one file is written, and only after the analysis has succeeded, and after checks have found
-  that it's neither the record nor any other sample file. Those checks themselves are only tested, and
-  they don't see a file that's put there during the save.
+  that it's neither the record nor, once the analysis is done, any other sample file. Those checks
+  themselves are only tested, and they don't see a file that's put there during the save.
 
 Checked at run time, by their types: a back azimuth is from 0 to 3,599, and an incidence from 0 to 900.
 
-Only tested: all that the plots show, and that the answer points at the earthquake however the sensor
-lies. The tests locate synthetic earthquakes from generated directions, sensor orientations and noise,
-compare the analysis with an exact model, read the plotted paths back, and run a whole day at 100
-samples a second. No record of a real earthquake has been tried. Noise can reverse the back azimuth of
-a wave that's nearly vertical or nearly horizontal, as NOTES.md describes.
+Only tested: all that the plots show, that the answer points at the earthquake however the sensor lies,
+and that the exit code says how the run ended. The tests locate synthetic earthquakes from generated
+directions, sensor orientations, noise and S waves, compare the analysis with an exact model, read the
+plotted paths back, and run a whole day at 100 samples a second. No record of a real earthquake has been
+tried. The back azimuth can still be wrong, or even reversed, for a wave that's nearly vertical, nearly
+horizontal or from above, or with an S wave or drift in the window, as NOTES.md describes.
