@@ -315,6 +315,50 @@ test "nor is a record that's saved while it's being piped in" with scenarios {
   })
 }
 
+// The options for a record of 14 samples at 10 a second, of which the first four are noise.
+const short_window = "--pick 0.4 --before 0 --after 0.9 {upright}"
+
+// Returns such a record, from its samples with commas between them.
+fn short_record(samples: Str) -> Text { "rate 10\n" + samples.replace(", ", "\n") + "\n" }
+
+const quiet = "1 0 0, -1 0 0, 1 0 0, -1 0 0"
+
+const steep_push =
+  "{quiet}, 50 -2 0, 100 -4 0, -50 2 0, -100 4 0, 50 -2 0, -50 2 0" + ", 0 0 0".repeat(4)
+
+test "the plots don't overwrite a record in another format, or a station's file" with scenarios {
+  input = short_record(steep_push)
+  (source, name, contents) = each(
+    ("-", "r.csv", input.replace("rate 10", "Z H1 H2").replace(" ", ",")),
+    ("r.txt", "station.xml", "<?xml version=\"1.0\"?>\n<FDSNStationXML/>\n"),
+  )
+  with_tool(() => {
+    write_file("r.txt", input)
+    write_file(name, contents)
+    outcome = run_command("{source} {short_window} --plot {name}", input: input)
+    expect outcome.exit_code == 2 and outcome.stdout == "" and outcome.stderr.contains("overwrite")
+    expect read_file(name) == contents
+  })
+}
+
+test "a clean steep wave is located, and its plots replace an older picture" with scenarios {
+  stdout = """
+    back azimuth: 0 tenths of a degree (0.0°)
+    incidence: 23 tenths of a degree (2.3°)
+    first motion: up 100 at 0.5 s
+    noise level: 1
+    rectilinearity: 1.000
+    window: 0.4 s to 1.3 s, 10 samples
+
+    """
+  with_tool(() => {
+    write_file("r.txt", short_record(steep_push))
+    write_file("particle-motion.svg", "<svg xmlns=\"http://www.w3.org/2000/svg\"></svg>\n")
+    expect run_command("r.txt {short_window}") == CommandResult { stdout }
+    expect read_file("particle-motion.svg") is some(svg) and svg.contains("Back azimuth 0.0°")
+  })
+}
+
 test "any other file is replaced, and only by a run that isn't refused" with scenarios {
   older = each("", "# note\n", "<svg/>", "notes\nrate 100\n")
   with_tool(() => {

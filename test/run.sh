@@ -63,6 +63,12 @@ expect_text err 'would overwrite a sample file'
 expect_text err 'would overwrite a sample file'
 cmp quake.txt "$project/examples/quake.txt"
 
+# So does a compressed one.
+gzip -c quake.txt > quake.gz
+gunzip -c quake.gz | expect_exit 2 "$PROGRAM" - --pick 2 $sensor --plot quake.gz
+expect_text err 'would overwrite'
+gunzip -c quake.gz | cmp - quake.txt
+
 # A day at 100 samples a second, with the usual window and then with all of it in the window.
 awk -v samples=8640000 -v amplitude=1000 -v noise=12 -f "$project/test/quake.awk" > day.txt
 expect_exit 0 "$PROGRAM" day.txt --pick 2 $sensor
