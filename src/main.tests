@@ -1,7 +1,7 @@
 // These tests run the real main on a simulated machine.
 import server/scenarios {
-  CommandResult, check_all_or_nothing, check_concurrent, read_file, write_file, run_command,
-  start_command,
+  CommandResult, check_all_or_nothing, check_concurrent, read_file, read_file_bytes, write_file,
+  run_command, start_command,
 }
 import ./quakes { Quake }
 
@@ -359,13 +359,41 @@ test "a clean steep wave is located, and its plots replace an older picture" wit
   })
 }
 
-test "any other file is replaced, and only by a run that isn't refused" with scenarios {
-  older = each("", "# note\n", "<svg/>", "notes\nrate 100\n")
+test "an older picture is replaced only by a run that isn't refused" with scenarios {
+  older = each("", "<svg", "<svg/>")
   with_tool(() => {
     write_file("particle-motion.svg", older)
     expect run_upright("in --pick 9").exit_code == 1 and read_file("particle-motion.svg") == older
     expect run_upright("in --pick 2").exit_code == 0
     expect read_file("particle-motion.svg") is some(svg) and svg.contains("Back azimuth 57.3°")
+  })
+}
+
+type TagLength = Int where 0 <= it <= 4
+
+// The file is any bytes, with some or all of a picture's first four at their start or their end.
+test "whatever a file holds and is called, it's replaced only if it's empty or starts with <svg" (
+  others: List<u8>,
+  length: TagLength,
+  is_tag_first: Bool,
+) with scenarios {
+  tag = "<svg"[..length]
+  older = if is_tag_first { concat([tag, others]) } else { concat([others, tag]) }
+  (name, arguments) = each(("particle-motion.svg", "weak"), ("r.gz", "- --plot r.gz"))
+  with_tool(() => {
+    write_file(name, older)
+    options = "--pick 2 --after 3 --min-samples 4 {upright}"
+    outcome = run_command("{arguments} {options}", input: weak_onset)
+    if older.is_empty() or older.first_items(4) == "<svg".bytes {
+      expect outcome.exit_code == 0
+        and read_file(name) is some(svg)
+        and svg.contains("Back azimuth")
+    } else {
+      expect read_file_bytes(name) == older
+      expect outcome.exit_code == 2
+        and outcome.stdout == ""
+        and outcome.stderr.contains("overwrite")
+    }
   })
 }
 
