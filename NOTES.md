@@ -21,8 +21,6 @@
   second swing chooses despite rule 3. `--pick-slack 0` rules that out, but gave two candidates for half
   of the strong waves that were picked at their onset. Either way, a sample of noise at the pick that
   beats all those before it is taken for the first motion.
-- **Should the plots replace only an SVG file?** Today they replace anything but the record and other
-  sample files. So `gunzip -c r.gz | backazimuth - --plot r.gz` loses r.gz, despite rule 6.
 - **Which way does the sensor lean?** A tilt and an azimuth are only two of the three angles that fix
   a sensor. It's taken to lean toward its azimuth, unless `--tilt-toward` says otherwise.
 - **What is the noise level?** It's taken to be the largest vertical motion before the pick, and not
@@ -42,7 +40,8 @@
 4. A back azimuth is a whole number of tenths of a degree, from 0 to 3,599.
 5. The window lies inside my record, starts before it ends, and holds at least the minimum number of
    samples. Otherwise the command refuses, and tells me why.
-6. The plots never overwrite my record, and a refused run writes none.
+6. The plots never overwrite my record, or any file that holds anything but an SVG picture, and a
+   refused run writes none.
 
 ## Other rules
 - The pick and each length of time go to the nearest sample, and the window includes both its ends.
@@ -62,6 +61,7 @@
 - If the incidence rounds to 0.0°, or the window has no motion or no one main direction, the command
   refuses.
 - A sample's values are from -1e300 to 1e300, and an azimuth is from -360 to 360.
-- The three plots share one scale, are centered on the window's mean, and replace an older file.
-- The command refuses to replace any file that starts as a sample file does, since a record that's
-  piped in may have come from it. It also refuses if it can't read the older file to tell.
+- The three plots share one scale, and are centered on the window's mean.
+- If the plots' file is a link, the file that it leads to is what's checked and replaced. So
+  `--plot /dev/stdout` is checked too, if the output goes to an ordinary file.
+- If the plots' file is there but can't be read, the command leaves it, and exits with 3.

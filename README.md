@@ -50,8 +50,12 @@ the file `-` to read standard input.
 | `--pick-slack N` | how many samples early the pick may be | 2 |
 | `--plot FILE` | where to write the plots | particle-motion.svg |
 
+The plots replace an ordinary file only if it's empty or its first four bytes are `<svg`, as in the
+command's own plots. Any other is left as it was, whatever its name, and no report is printed.
+
 It exits with 0 for an answer or two candidates, 1 if it refuses the window or its motion, 2 for a
-bad option or record, or if the plots would replace a sample file, and 3 if it can't write its output.
+bad option or record, or if the plots would overwrite a file that they mustn't, and 3 if it can't
+write its output. A refused record or window is reported ahead of a file that doesn't start with `<svg`.
 
 ## What's proved and what's tested
 
@@ -75,9 +79,10 @@ Proved, of any run that doesn't panic:
 - The report starts with that back azimuth or those two candidates, and then the incidence, for the
   record that was read. Reading the file, passing each option on, the wording of the reasons and the
   report's other lines are only tested.
-- At most one file is written, and only after the analysis has succeeded, and after checks have found
-  that it's neither the record nor, once the analysis is done, any other sample file. Those checks
-  themselves are only tested, and they don't see a file that's put there during the save.
+- At most one file is written, and only after the analysis has succeeded. If it's an ordinary file,
+  it has by then been read and found to be empty or to start with `<svg`. That doesn't see a file
+  that's put there during the save. A check has also found that it isn't the record, but that check
+  itself is only tested.
 
 Checked at run time, by their types: a back azimuth is from 0 to 3,599, and an incidence from 0 to 900.
 

@@ -78,17 +78,27 @@ fn would_overwrite(plot_path: Path, input: cli.FileOrDash, redirected: io.File?)
   io.stat(plot_path) is some(existing) and existing.is_same_file(file.stat())
 }
 
-// A pipe doesn't say which file it was filled from, as in `cat record | backazimuth -`. So any file
-// that starts as a sample file does may be the record.
-fn is_sample_file(path: Path) -> Bool {
-  if io.stat(path)?.kind != :file { return false }  // Reading a pipe or a terminal would wait.
-  var reader = io.reader(path), parser = record.Parser.new()
-  while reader.read_line() is some(line) {
-    parser.add_line(line) catch record.BadRecord(_) { return false }
-    if parser.has_rate() { return true }
+const svg_start = "<svg"
+
+// A pipe doesn't say which file it was filled from, as in `gunzip -c r.gz | backazimuth -`. So any
+// file may be the record, unless it's empty or starts as the plots do.
+fn must_keep(path: Path) -> Bool {
+  // The answer for an ordinary file follows from what it holds, and nothing else has to be kept.
+  claim never uses files except [files.read]
+  claim every contents: List<u8> {
+    if succeeds and io.holds(path.display(), contents) {
+      any io.stat(checked) returned found {
+        checked == path
+          and result
+            == (found?.kind == :file
+              and not (contents.is_empty() or "<svg".bytes.is_prefix_of(contents)))
+      }
+    }
   }
 
-  false
+  if io.stat(path)?.kind != :file { return false }  // Reading a pipe or a terminal would wait.
+  var reader = io.reader(path)
+  reader.fill(svg_start.size) > 0 and not reader.buffered().starts_with(svg_start)
 }
 
 fn run(options: Options) {
@@ -96,9 +106,10 @@ fn run(options: Options) {
   claim before io.save(_, _) { analysis.analyze returned _ }
   claim before io.save(saved, _) { would_overwrite(plot_path: saved) returned false }
 
-  // Nor over any sample file. One may be saved while the input is awaited, so it's looked for last.
+  // Nor over any file that must be kept. One may be saved while the input is awaited, so it's
+  // looked for last.
   claim before io.save(saved, _) {
-    after analysis.analyze(_, _) returned _ { is_sample_file(saved) returned false }
+    after analysis.analyze(_, _) returned _ { must_keep(saved) returned false }
   }
 
   // What's analyzed is the record that was read, with the options that were given.
@@ -128,9 +139,9 @@ fn run(options: Options) {
   found = analysis.analyze(samples, options.settings()) catch e { fail Failure.refused("{e}") }
   figure = plot.svg(found)
 
-  has_samples = is_sample_file(plot_path) catch e { fail Failure.write_failed("{e}") }
-  if has_samples {
-    fail Failure.bad_input("the plots would overwrite a sample file")
+  is_kept = must_keep(plot_path) catch e { fail Failure.write_failed("{e}") }
+  if is_kept {
+    fail Failure.bad_input("the plots would overwrite a file that doesn't start with {svg_start}")
   }
 
   io.save(plot_path, figure) catch e { fail Failure.write_failed("{e}") }

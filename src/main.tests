@@ -6,6 +6,7 @@ import server/scenarios {
 import ./quakes { Quake }
 
 const upright = "--tilt 0 --azimuth 0"
+const not_a_picture = "the plots would overwrite a file that doesn't start with <svg"
 
 // A first swing of 1 after noise of 2, and then a much larger swing.
 const weak_onset = """
@@ -295,7 +296,7 @@ test "a record that's piped in isn't overwritten either" with scenarios {
   with_tool(() => {
     write_file("./{name}", contents)
     expect run_command("- --pick 2 {option} {upright}", input: contents)
-      == failure(2, "the plots would overwrite a sample file")
+      == failure(2, not_a_picture)
     expect read_file("./{name}") == contents
   })
 }
@@ -310,7 +311,7 @@ test "nor is a record that's saved while it's being piped in" with scenarios {
     tool.type_text(contents)
     tool.close_input()
     expect tool.wait_for_exit(1s) == 2
-    expect tool.stderr() == "backazimuth: the plots would overwrite a sample file\n"
+    expect tool.stderr() == "backazimuth: {not_a_picture}\n"
     expect read_file("record") == contents
   })
 }
@@ -369,6 +370,17 @@ test "an older picture is replaced only by a run that isn't refused" with scenar
   })
 }
 
+test "any other file is kept, but a refused record or window is reported first" with scenarios {
+  older = each("# note\n", "notes\nrate 100\n", "\n", "<sv", "<SVG/>", " <svg/>", "\u{feff}<svg/>")
+  with_tool(() => {
+    write_file("particle-motion.svg", older)
+    expect run_upright("- --pick 2") == failure(2, "the record has no samples")
+    expect run_upright("in --pick 9") == failure(1, "the pick is outside the record")
+    expect run_upright("in --pick 2") == failure(2, not_a_picture)
+    expect read_file("particle-motion.svg") == older
+  })
+}
+
 type TagLength = Int where 0 <= it <= 4
 
 // The file is any bytes, with some or all of a picture's first four at their start or their end.
@@ -406,7 +418,7 @@ test "plots that can't be saved exit with 3" with scenarios {
 
 test "whatever fails, the plots are the old ones or the new ones" with scenarios {
   with_tool(() => {
-    write_file("particle-motion.svg", "old")
+    write_file("particle-motion.svg", "<svg>old</svg>")
     check_all_or_nothing("weak --pick 2 --after 3 --min-samples 4 {upright}")
   })
 }

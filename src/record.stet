@@ -47,8 +47,6 @@ pub fn Parser.add_line(edit self, line: [u8]) {
   }
 }
 
-pub fn Parser.has_rate(self) -> Bool { @rate is not none }
-
 pub fn Parser.finish(take self) -> Record {
   rate = @rate else fail BadRecord.no_samples
   if @readings.is_empty() { fail BadRecord.no_samples }

@@ -56,18 +56,26 @@ expect_text err 'would overwrite the record'
 
 # In these the program can't tell which file its input is.
 cat quake.txt | expect_exit 2 "$PROGRAM" - --pick 2 $sensor --plot link.svg
-expect_text err 'would overwrite a sample file'
+expect_text err 'would overwrite a file'
 expect_exit 2 "$PROGRAM" - --pick 2 $sensor --plot quake.txt <> quake.txt
-expect_text err 'would overwrite a sample file'
+expect_text err 'would overwrite a file'
 { read -r _; expect_exit 2 "$PROGRAM" - --pick 2 $sensor --plot quake.txt; } < quake.txt
-expect_text err 'would overwrite a sample file'
+expect_text err 'would overwrite a file'
 cmp quake.txt "$project/examples/quake.txt"
 
 # So does a compressed one.
 gzip -c quake.txt > quake.gz
 gunzip -c quake.gz | expect_exit 2 "$PROGRAM" - --pick 2 $sensor --plot quake.gz
-expect_text err 'would overwrite'
+expect_text err 'would overwrite a file'
 gunzip -c quake.gz | cmp - quake.txt
+
+# A device is written to, and a folder or a named pipe can't be.
+expect_exit 0 "$PROGRAM" quake.txt --pick 2 $sensor --plot /dev/null
+diff expected out
+mkdir folder
+expect_exit 3 "$PROGRAM" quake.txt --pick 2 $sensor --plot folder
+mkfifo pipe
+expect_exit 3 "$PROGRAM" quake.txt --pick 2 $sensor --plot pipe
 
 # A day at 100 samples a second, with the usual window and then with all of it in the window.
 awk -v samples=8640000 -v amplitude=1000 -v noise=12 -f "$project/test/quake.awk" > day.txt
