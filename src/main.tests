@@ -200,6 +200,53 @@ test "a pick after a steep wave has ended isn't told that the motion is horizont
   })
 }
 
+// The options for a record of 14 samples at 10 a second, of which the first four are noise.
+const short_window = "--pick 0.4 --before 0 --after 0.9 {upright}"
+
+// Returns such a record, from its samples with commas between them.
+fn short_record(samples: Str) -> Text { "rate 10\n" + samples.replace(", ", "\n") + "\n" }
+
+const quiet = "1 0 0, -1 0 0, 1 0 0, -1 0 0"
+
+// Runs the command on such a record.
+fn run_short(samples: Str) -> CommandResult {
+  write_file("r.txt", short_record(samples))
+  run_command("r.txt {short_window}")
+}
+
+test "an S wave at right angles to the first motion gives both candidates" with scenarios {
+  p_wave = "40 -30 0, 80 -60 0, -40 30 0, -80 60 0"
+  s_wave = "40 0 400, -40 0 -400, 40 0 400, -40 0 -400"
+  stdout = """
+    back azimuth: not chosen, because the first motion and the window's motion disagree about where the source is
+    candidate: 901 tenths of a degree (90.1°)
+    candidate: 2701 tenths of a degree (270.1°)
+    incidence: 841 tenths of a degree (84.1°)
+    first motion: up 80 at 0.5 s
+    noise level: 1
+    rectilinearity: 0.981
+    window: 0.4 s to 1.3 s, 10 samples
+
+    """
+  with_tool(() => {
+    expect run_short("{quiet}, {p_wave}, {s_wave}, 0 0 0, 0 0 0") == CommandResult { stdout }
+  })
+}
+
+test "a line that's just 45 degrees from the first motion still chooses" with scenarios {
+  samples = "{quiet}, 10 0 0, -10 0 0, -1000 600 800, 1000 -600 -800" + ", 0 0 0".repeat(6)
+  stdout = """
+    back azimuth: 531 tenths of a degree (53.1°)
+    incidence: 450 tenths of a degree (45.0°)
+    first motion: up 10 at 0.4 s
+    noise level: 1
+    rectilinearity: 1.000
+    window: 0.4 s to 1.3 s, 10 samples
+
+    """
+  with_tool(() => { expect run_short(samples) == CommandResult { stdout } })
+}
+
 test "motion with no back azimuth is refused with the reason" with scenarios {
   with_tool(() => {
     expect run_upright("in --pick 1") == failure(1, "the ground doesn't move in the window")
@@ -316,14 +363,6 @@ test "nor is a record that's saved while it's being piped in" with scenarios {
   })
 }
 
-// The options for a record of 14 samples at 10 a second, of which the first four are noise.
-const short_window = "--pick 0.4 --before 0 --after 0.9 {upright}"
-
-// Returns such a record, from its samples with commas between them.
-fn short_record(samples: Str) -> Text { "rate 10\n" + samples.replace(", ", "\n") + "\n" }
-
-const quiet = "1 0 0, -1 0 0, 1 0 0, -1 0 0"
-
 const steep_push =
   "{quiet}, 50 -2 0, 100 -4 0, -50 2 0, -100 4 0, 50 -2 0, -50 2 0" + ", 0 0 0".repeat(4)
 
@@ -353,9 +392,8 @@ test "a clean steep wave is located, and its plots replace an older picture" wit
 
     """
   with_tool(() => {
-    write_file("r.txt", short_record(steep_push))
     write_file("particle-motion.svg", "<svg xmlns=\"http://www.w3.org/2000/svg\"></svg>\n")
-    expect run_command("r.txt {short_window}") == CommandResult { stdout }
+    expect run_short(steep_push) == CommandResult { stdout }
     expect read_file("particle-motion.svg") is some(svg) and svg.contains("Back azimuth 0.0°")
   })
 }
