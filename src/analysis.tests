@@ -114,7 +114,7 @@ test "an S wave in the window doesn't turn the back azimuth around" {
 }
 
 // A later wave may drag the line of motion anywhere, but the first motion is still the P wave's.
-test "whatever follows a clean P wave, a chosen back azimuth is on the earthquake's side" (
+test "whatever follows a clean P wave, a chosen source is within 45 degrees of the true one" (
   bearing: Bearing,
   incidence: Slope,
   is_push: Bool,
@@ -133,7 +133,13 @@ test "whatever follows a clean P wave, a chosen back azimuth is on the earthquak
   }
 
   found = locate(quake) catch direction.StraightUp(_) { return }  // The waves may add up to that.
-  if found.answer is :chosen(chosen) { expect separation(chosen, bearing) <= 900 }
+  :chosen(chosen) = found.answer else return
+  expect separation(chosen, bearing) <= 900
+
+  // Rounding the limit, the back azimuth and the incidence may each add 0.05 degrees.
+  reported = quakes.pointing(degrees(chosen), degrees(found.incidence))
+  actual = quakes.pointing(quake.back_azimuth, quake.incidence)
+  expect quakes.dot(reported, actual) >= 45.15.to_radians().cos()
 }
 
 test "with no noise, rounding doesn't show as noise or contradict a vertical first motion" (

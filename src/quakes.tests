@@ -19,7 +19,7 @@ pub data Quake {
 }
 
 // Returns up, north and east for the unit vector at this heading and this angle from straight up.
-fn pointing(heading: F64, from_vertical: F64) -> [F64; 3] {
+pub fn pointing(heading: F64, from_vertical: F64) -> [F64; 3] {
   (around, down) = (heading.to_radians(), from_vertical.to_radians())
   [down.cos(), down.sin() * around.cos(), down.sin() * around.sin()]
 }
