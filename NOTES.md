@@ -1,12 +1,6 @@
 # Notes
 
 ## Open questions about the spec
-- **How closely should the first motion have to follow the line of motion?** An S wave in the window
-  drags the line away, which breaks rule 1. Today neither is chosen only if the two are over 90° apart
-  in space, or point opposite ways on the map by more than the noise. With a synthetic S wave five
-  times the P wave, an SH wave still gave an answer near 90° off in 80% of runs. An SV wave reversed
-  it in 20% when the P wave was four times the noise, and in 0.1% at ten times. A limit such as 45°
-  would hold back most of those, and some right answers for weak waves.
 - **Should drift be taken out first?** The spec has no filter, so there's none. But the sample at the
   pick is the farthest that a steady drift has gone, so it beats the noise. A record with no earthquake,
   which drifted by twice its noise each second, got a chosen back azimuth in 99% of runs. Taking out
@@ -42,6 +36,7 @@
    samples. Otherwise the command refuses, and tells me why.
 6. The plots never overwrite my record, or any file that holds anything but an SVG picture, and a
    refused run writes none.
+7. A chosen back azimuth comes from a line that's within 45° of the first motion.
 
 ## Other rules
 - The pick and each length of time go to the nearest sample, and the window includes both its ends.

@@ -20,7 +20,8 @@ That writes the three plots, side by side, to particle-motion.svg, and prints:
 The back azimuth is clockwise from north, and the incidence is from the vertical. Rectilinearity is 1
 for motion along a line, and the lower it is, the less the angles mean. If the first motion is smaller
 than the noise, as it is here with `--pick 1.9`, you get two `candidate:` lines and no choice.
-You get them too if the first motion and the line disagree about which side the source is on.
+You get them too if the first motion and the line disagree: they put the source on different sides, or
+the angle between them in space, to the nearest tenth of a degree, is over 45.0°.
 
 Set `--after` so that the window ends before the S wave, and filter out any drift beforehand. Either
 can give a wrong back azimuth with a high rectilinearity.
@@ -72,10 +73,10 @@ Proved, of any run that doesn't panic:
 - No back azimuth is chosen if the first motion is smaller than the noise, or if there are under two
   samples of noise. Two candidates are always exactly half a turn apart, and the reason for them follows
   from the first motion, the noise and the line of motion.
-- Otherwise one is chosen just when the line isn't horizontal and the first motion agrees with it, both
-  in space and, to within the noise, on the map. It's the one at the line's lower end, so no error in
+- Otherwise one is chosen just when the line isn't horizontal and the first motion agrees with it, to
+  within 45.0° in space and to within the noise on the map. It's the one at the line's lower end, so no error in
   the first motion can reverse it, though an error in the line can. The line's heading and incidence,
-  and the first motion's parts along it, are only tested.
+  and the first motion's angle to it and parts along it, are only tested.
 - The report starts with that back azimuth or those two candidates, and then the incidence, for the
   record that was read. Reading the file, passing each option on, the wording of the reasons and the
   report's other lines are only tested.

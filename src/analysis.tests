@@ -241,6 +241,25 @@ fn expect_first_motion(found: Analysis, noise: [Counts], arrival: [Counts], slac
   expect first.noise_level.is_near(F64(level) / F64(noise.size), 1e-12)
   expect first.peak.up.is_near(F64(height) / F64(noise.size), 1e-12)
   expect (found.direction.answer is :undecided(_, _, :below_noise)) == (height.abs() < level)
+  if height != 0 and height.abs() >= level and found.direction.incidence < 900 {
+    top = arrival[delay]
+    scaled = [0, 1, 2].map(part => noise.sum(each => top[part] - each[part]))
+    expect_choice(found, as_motion([scaled[0], scaled[1], scaled[2]]), F64(level))
+  }
+}
+
+// The first motion and the noise level are exact, and the line has been checked by
+// `expect_line_of`.
+fn expect_choice(found: Analysis, peak: Motion, level: F64) {
+  axis = found.polarization.axis
+  (ray, push) = (axis * axis.up.sign(), peak * peak.up.sign())
+  is_close = ray.dot(push) / push.length() > 45.05.to_radians().cos()
+  is_same_side = ray.dot(Motion { ..push, up: 0.0 }) / ray.horizontal() >= -level - 1e-9
+  if is_close and is_same_side {
+    expect found.direction.answer is :chosen(_)
+  } else {
+    expect found.direction.answer is :undecided(_, _, :contradicted)
+  }
 }
 
 // Returns the covariance of two components, times the number of samples squared.

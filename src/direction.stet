@@ -9,6 +9,9 @@ pub type BackAzimuth = Int where 0 <= it <= 3599
 // From the vertical.
 pub type Incidence = Int where 0 <= it <= 900
 
+// The most that the first motion may be off the line of motion, in space.
+const max_misfit = 450
+
 // The reasons for choosing neither candidate.
 pub table Doubt | message: Str {
   noise_unknown | "the noise can't be measured from fewer than two samples before the pick"
@@ -41,6 +44,12 @@ fn opposite(bearing: BackAzimuth) -> BackAzimuth { (bearing + 1800) % 3600 }
 
 fn incidence_of(axis: Motion) -> Incidence { to_tenths(axis.horizontal().atan2(axis.up.abs())) }
 
+// Returns the angle in space between `peak` and the nearer end of `axis`, which has a length of 1.
+fn misfit(axis: Motion, peak: Motion) -> Int {
+  along = axis.dot(peak)
+  to_tenths((peak - axis * along).length().atan2(along.abs()))
+}
+
 // `ahead` is the heading of `axis`, which may point toward the source or away from it.
 fn choose(axis: Motion, ahead: BackAzimuth, incidence: Incidence, first: FirstMotion?) -> Answer {
   seen = first else return both(ahead, :noise_unknown)
@@ -48,13 +57,16 @@ fn choose(axis: Motion, ahead: BackAzimuth, incidence: Incidence, first: FirstMo
   if incidence == 900 { return both(ahead, :level) }
   if seen.peak.up == 0.0 { return both(ahead, :no_swing) }
 
+  // A later wave can drag the line far from the P wave's, but the first motion is the P wave's own.
+  if misfit(axis, seen.peak) > max_misfit { return both(ahead, :contradicted) }
+
   // A P wave comes from below. So if the ground first rises, it's being pushed away from the
   // source, and if it first sinks, it's being pulled toward it.
   (along, level) = (axis.dot(seen.peak), level_part(axis, seen.peak))
   (source_along, source_level) = if seen.peak.up > 0.0 { (-along, -level) } else { (along, level) }
 
-  // An S wave can tip the line over to the wrong side, and leave it at right angles to the first
-  // motion. So the two have to agree on the map as well, as far as the noise lets us tell.
+  // A steep line needn't be dragged far to tip over to the wrong side. So the two have to agree on
+  // the map as well, as far as the noise lets us tell.
   margin = seen.noise_level + seen.blur
   if axis.up < 0.0 and source_along > 0.0 and source_level >= -margin { return :chosen(ahead) }
   if axis.up > 0.0 and source_along < 0.0 and source_level <= margin {
@@ -74,7 +86,8 @@ fn both(ahead: BackAzimuth, doubt: Doubt) -> Answer {
 }
 
 // Whether the end of the axis that the first motion goes toward is its upper end if it rises, and
-// its lower end if it sinks. On the map, it mustn't go away from that end by more than the noise.
+// its lower end if it sinks. On the map, it mustn't go away from that end by more than the noise,
+// and in space it has to be within 45 degrees of it.
 spec fn agrees(axis: Motion, first: FirstMotion) -> Bool {
   (peak, margin) = (first.peak, first.noise_level + first.blur)
   rises = (axis.dot(peak) > 0.0 and axis.up > 0.0) or (axis.dot(peak) < 0.0 and axis.up < 0.0)
@@ -82,6 +95,7 @@ spec fn agrees(axis: Motion, first: FirstMotion) -> Bool {
   level = level_part(axis, peak)
   ((peak.up > 0.0 and rises) or (peak.up < 0.0 and sinks))
     and if axis.dot(peak) > 0.0 { level >= -margin } else { level <= margin }
+    and misfit(axis, peak) <= 450
 }
 
 // Whether the angles are those of `axis`. A chosen source is never on the side toward which the

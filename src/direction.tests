@@ -72,6 +72,18 @@ test "on the map, only a first motion that beats the noise can contradict the li
   expect resolve(axis, first(peak, 1.99)).answer == :undecided(0, 1800, :contradicted)
 }
 
+test "a first motion may be 45.0 degrees off the line, to the nearest tenth, in any direction" {
+  (degrees, answer) =
+    each((45.04, Answer.chosen(0)), (45.06, Answer.undecided(0, 1800, :contradicted)))
+  (along, steeper, sideways) = (ray(0.0, 46.0), ray(180.0, 44.0), ray(90.0, 90.0))
+  size = each(1.0, -1.0, 1e300, 1e-310)
+  for around in [-90.0, -40.0, 0.0, 40.0, 90.0] {
+    across = steeper * around.to_radians().cos() + sideways * around.to_radians().sin()
+    peak = along * degrees.to_radians().cos() + across * degrees.to_radians().sin()
+    expect resolve(along * each(1.0, -1.0), first(peak * size, 0.0)).answer == answer
+  }
+}
+
 test "vertical motion has no back azimuth" {
   travel = ray(10.0, each(0.0, 0.04))
   expect resolve(travel, first(travel, 0.0)) fails StraightUp {}
