@@ -247,6 +247,64 @@ test "a line that's just 45 degrees from the first motion still chooses" with sc
   with_tool(() => { expect run_short(samples) == CommandResult { stdout } })
 }
 
+test "a noisy wave that's almost vertical gives both candidates" with scenarios {
+  noise = "9 4 -8, 4 -5 -3, -9 6 7, 4 8 -2"
+  wave = "42 4 7, 100 6 1, -52 -6 9, -100 -4 -2, 42 -9 7"
+    + ", 97 2 9, -58 -8 6, -106 -2 7, 50 -3 -9, 7 8 4"
+  stdout = """
+    back azimuth: not chosen, because the line of motion is too close to vertical for its scatter
+    candidate: 1709 tenths of a degree (170.9°)
+    candidate: 3509 tenths of a degree (350.9°)
+    incidence: 21 tenths of a degree (2.1°)
+    first motion: up 98 at 0.5 s
+    noise level: 11
+    rectilinearity: 0.995
+    window: 0.4 s to 1.3 s, 10 samples
+
+    """
+  with_tool(() => {
+    expect run_short("{noise}, {wave}") == CommandResult { stdout }
+    expect read_file("particle-motion.svg") is some(svg)
+      and svg.contains("because the line of motion is too close to vertical for its scatter.<")
+  })
+}
+
+test "a noisy wave that's almost horizontal gives both candidates" with scenarios {
+  noise = "1 9 0, -6 5 -7, -3 -2 -8, -5 -5 9"
+  wave = "-8 -56 -2, 2 -103 -2, 7 57 4, 5 101 8, -2 -45 -4"
+    + ", -5 -108 -6, -10 44 -3, -3 93 -6, 6 -47 -2, -6 6 2"
+  stdout = """
+    back azimuth: not chosen, because the line of motion is too close to horizontal for its scatter
+    candidate: 17 tenths of a degree (1.7°)
+    candidate: 1817 tenths of a degree (181.7°)
+    incidence: 893 tenths of a degree (89.3°)
+    first motion: down 4.75 at 0.4 s
+    noise level: 4.25
+    rectilinearity: 0.996
+    window: 0.4 s to 1.3 s, 10 samples
+
+    """
+  with_tool(() => {
+    expect run_short("{noise}, {wave}") == CommandResult { stdout }
+    expect read_file("particle-motion.svg") is some(svg)
+      and svg.contains("because the line of motion is too close to horizontal for its scatter.<")
+  })
+}
+
+test "an incidence that equals the scatter still chooses" with scenarios {
+  samples = "{quiet}, 1000 -100 0, -1000 100 0, 0 0 142, 0 0 -142" + ", 0 0 0".repeat(6)
+  stdout = """
+    back azimuth: 0 tenths of a degree (0.0°)
+    incidence: 57 tenths of a degree (5.7°)
+    first motion: up 1000 at 0.4 s
+    noise level: 1
+    rectilinearity: 0.990
+    window: 0.4 s to 1.3 s, 10 samples
+
+    """
+  with_tool(() => { expect run_short(samples) == CommandResult { stdout } })
+}
+
 test "motion with no back azimuth is refused with the reason" with scenarios {
   with_tool(() => {
     expect run_upright("in --pick 1") == failure(1, "the ground doesn't move in the window")
