@@ -6,6 +6,8 @@ type Bearing = Int where 0 <= it < 3600
 type Slope = Int where 1 <= it < 900
 type ModerateSlope = Int where 150 <= it <= 700
 type ClearSlope = Int where 20 <= it <= 880
+type SlightAngle = Int where 0 <= it <= 30
+type Noise = Int where 1 <= it <= 15
 type Lean = Int where 0 <= it <= 1800
 
 fn degrees(tenths: Int) -> F64 { F64(tenths) / 10.0 }
@@ -90,7 +92,6 @@ test "a weak wave or a poor pick never gives the opposite back azimuth" (
   }
 }
 
-// Closer to the vertical or the horizontal, noise can tip the line over. NOTES.md asks about that.
 test "a strong wave that's steep or shallow is never put on the wrong side" (
   bearing: Bearing,
   incidence: ClearSlope,
@@ -106,6 +107,26 @@ test "a strong wave that's steep or shallow is never put on the wrong side" (
   }
 
   if locate(quake).answer is :chosen(chosen) { expect separation(chosen, bearing) < 450 }
+}
+
+// Over these 56 samples, the line's standard error is about a seventh of its scatter.
+test "noise doesn't put an almost vertical or almost horizontal wave on the wrong side" (
+  bearing: Bearing,
+  slight: SlightAngle,
+  noise: Noise,
+  is_push: Bool,
+  seed: u64,
+) {
+  quake = Quake {
+    back_azimuth: degrees(bearing),
+    incidence: degrees(each(slight, 900 - slight)),
+    amplitude: if is_push { 100.0 } else { -100.0 },
+    noise: F64(noise),
+    seed,
+  }
+
+  found = locate(quake) catch direction.StraightUp(_) { return }  // The noise may leave it upright.
+  if found.answer is :chosen(chosen) { expect separation(chosen, bearing) < 900 }
 }
 
 test "an S wave in the window doesn't turn the back azimuth around" {
