@@ -5,11 +5,6 @@
   pick is the farthest that a steady drift has gone, so it beats the noise. A record with no earthquake,
   which drifted by twice its noise each second, got a chosen back azimuth in 99% of runs. Taking out
   the noise's trend would stop that, and would change every reported first motion and noise level.
-- **Should a line that's nearly vertical or horizontal choose at all?** Noise can tip such a line over,
-  which breaks rule 1, and the spec's one test, of the first vertical motion, doesn't notice. With a
-  synthetic wave ten times the noise, the chosen back azimuth was over 90° off in 9% of runs at an
-  incidence of 2°, and in 1 of 48 at 89.5°, but in none from 10° to 88°. Holding back would take a
-  limit on the angles' uncertainty, which the spec doesn't give, so today it chooses.
 - **Should the pick be trusted to the sample?** By default its first two samples are passed over if
   they're within the noise. So a weak first swing that short, as at a low rate, is missed, and the
   second swing chooses despite rule 3. `--pick-slack 0` rules that out, but gave two candidates for half
@@ -36,7 +31,8 @@
    samples. Otherwise the command refuses, and tells me why.
 6. The plots never overwrite my record, or any file that holds anything but an SVG picture, and a
    refused run writes none.
-7. A chosen back azimuth comes from a line that's within 45° of the first motion.
+7. A chosen back azimuth comes from a line that's within 45° of the first motion, and at least its
+   scatter away from both the vertical and the horizontal.
 
 ## Other rules
 - The pick and each length of time go to the nearest sample, and the window includes both its ends.

@@ -20,8 +20,15 @@ That writes the three plots, side by side, to particle-motion.svg, and prints:
 The back azimuth is clockwise from north, and the incidence is from the vertical. Rectilinearity is 1
 for motion along a line, and the lower it is, the less the angles mean. If the first motion is smaller
 than the noise, as it is here with `--pick 1.9`, you get two `candidate:` lines and no choice.
-You get them too if the first motion and the line disagree: they put the source on different sides, or
-the angle between them in space, to the nearest tenth of a degree, is over 45.0°.
+You get them too, with the first of these reasons that applies, if:
+- The first motion and the line disagree. They put the source on different sides, or the angle between
+  them in space is over 45.0°.
+- The line is too close to vertical for its scatter: the incidence is less than the scatter. That's the
+  angle whose tangent is the square root of 1 minus the unrounded rectilinearity, so 0.99 gives 5.7°.
+- The line is too close to horizontal for its scatter: 90° minus the incidence is less than the scatter.
+
+Each angle is rounded to a tenth of a degree first, and one that equals its limit still chooses. The
+plots give the same reason as the report.
 
 Set `--after` so that the window ends before the S wave, and filter out any drift beforehand. Either
 can give a wrong back azimuth with a high rectilinearity.
@@ -73,10 +80,11 @@ Proved, of any run that doesn't panic:
 - No back azimuth is chosen if the first motion is smaller than the noise, or if there are under two
   samples of noise. Two candidates are always exactly half a turn apart, and the reason for them follows
   from the first motion, the noise and the line of motion.
-- Otherwise one is chosen just when the line isn't horizontal and the first motion agrees with it, to
-  within 45.0° in space and to within the noise on the map. It's the one at the line's lower end, so no error in
-  the first motion can reverse it, though an error in the line can. The line's heading and incidence,
-  and the first motion's angle to it and parts along it, are only tested.
+- Otherwise one is chosen just when the line isn't horizontal, is at least its scatter away from both
+  the vertical and the horizontal, and agrees with the first motion, to within 45.0° in space and to
+  within the noise on the map. It's the one at the line's lower end, so no error in the first motion
+  can reverse it, though an error in the line can. Working out the line's heading, incidence and
+  scatter, and the first motion's angle to it and parts along it, is only tested.
 - The report starts with that back azimuth or those two candidates, and then the incidence, for the
   record that was read. Reading the file, passing each option on, the wording of the reasons and the
   report's other lines are only tested.

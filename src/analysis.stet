@@ -134,7 +134,7 @@ pub fn analyze(record: Record, settings: Settings) -> Analysis {
   // The answer follows from the line of motion and the first motion that are reported with it.
   claim if succeeds { result.direction.lies_along(result.polarization.axis) }
   claim if succeeds {
-    result.direction.is_decided_by(result.polarization.axis, result.first_motion)
+    result.direction.is_decided_by(result.polarization, result.first_motion)
   }
 
   span = choose_window(record, settings)
@@ -150,6 +150,6 @@ pub fn analyze(record: Record, settings: Settings) -> Analysis {
     path,
     polarization: line,
     first_motion: onset,
-    direction: direction.resolve(line.axis, onset),
+    direction: direction.resolve(line, onset),
   }
 }

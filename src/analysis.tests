@@ -276,11 +276,21 @@ fn expect_choice(found: Analysis, peak: Motion, level: F64) {
   (ray, push) = (axis * axis.up.sign(), peak * peak.up.sign())
   is_close = ray.dot(push) / push.length() > 45.05.to_radians().cos()
   is_same_side = ray.dot(Motion { ..push, up: 0.0 }) / ray.horizontal() >= -level - 1e-9
-  if is_close and is_same_side {
-    expect found.direction.answer is :chosen(_)
+  (answer, incidence) = (found.direction.answer, found.direction.incidence)
+  if not (is_close and is_same_side) {
+    expect answer is :undecided(_, _, :contradicted)
+  } else if is_within_scatter(incidence, found.polarization) {
+    expect answer is :undecided(_, _, :too_steep)
+  } else if is_within_scatter(900 - incidence, found.polarization) {
+    expect answer is :undecided(_, _, :too_shallow)
   } else {
-    expect found.direction.answer is :undecided(_, _, :contradicted)
+    expect answer is :chosen(_)
   }
+}
+
+// The scatter rounds to more than an angle if it's half a tenth of a degree more.
+fn is_within_scatter(tenths: Int, line: Polarization) -> Bool {
+  (degrees(tenths) + 0.05).to_radians().tan().powi(2) <= 1.0 - line.rectilinearity
 }
 
 // Returns the covariance of two components, times the number of samples squared.

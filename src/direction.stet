@@ -2,6 +2,7 @@
 // between them by the first motion. Angles are in whole tenths of a degree.
 import ./first_motion { FirstMotion }
 import ./motion { Motion }
+import ./polarization { Polarization }
 
 // Clockwise from north, from the station toward the source.
 pub type BackAzimuth = Int where 0 <= it <= 3599
@@ -19,6 +20,8 @@ pub table Doubt | message: Str {
   level         | "the motion is horizontal, so there's no up or down to go by"
   no_swing      | "the ground doesn't move up or down from the pick to the window's end"
   contradicted  | "the first motion and the window's motion disagree about where the source is"
+  too_steep     | "the line of motion is too close to vertical for its scatter"
+  too_shallow   | "the line of motion is too close to horizontal for its scatter"
 }
 
 pub type Answer = chosen(BackAzimuth) | undecided(low: BackAzimuth, high: BackAzimuth, doubt: Doubt)
@@ -32,7 +35,7 @@ pub StraightUp is Shown {
 }
 
 fn to_tenths(radians: F64) -> Int {
-  (radians.to_degrees() * 10.0).round().to_int(-1800, 1800) else panic("it came from atan2")
+  (radians.to_degrees() * 10.0).round().to_int(-1800, 1800) else panic("it came from an arctangent")
 }
 
 // Rounding comes before wrapping, so that 359.96 degrees is 0 and not 3600.
@@ -50,8 +53,20 @@ fn misfit(axis: Motion, peak: Motion) -> Int {
   to_tenths((peak - axis * along).length().atan2(along.abs()))
 }
 
-// `ahead` is the heading of `axis`, which may point toward the source or away from it.
-fn choose(axis: Motion, ahead: BackAzimuth, incidence: Incidence, first: FirstMotion?) -> Answer {
+// Returns how widely the motion strays from its line, as an angle. Rounding can leave a clean
+// wave's rectilinearity just over 1.
+fn scatter(line: Polarization) -> Int {
+  to_tenths(max(1.0 - line.rectilinearity, 0.0).sqrt().atan())
+}
+
+// `ahead` is the heading of the line's axis, which may point toward the source or away from it.
+fn choose(
+  line: Polarization,
+  ahead: BackAzimuth,
+  incidence: Incidence,
+  first: FirstMotion?,
+) -> Answer {
+  axis = line.axis
   seen = first else return both(ahead, :noise_unknown)
   if seen.peak.up.abs() < seen.noise_level { return both(ahead, :below_noise) }
   if incidence == 900 { return both(ahead, :level) }
@@ -68,12 +83,15 @@ fn choose(axis: Motion, ahead: BackAzimuth, incidence: Incidence, first: FirstMo
   // A steep line needn't be dragged far to tip over to the wrong side. So the two have to agree on
   // the map as well, as far as the noise lets us tell.
   margin = seen.noise_level + seen.blur
-  if axis.up < 0.0 and source_along > 0.0 and source_level >= -margin { return :chosen(ahead) }
-  if axis.up > 0.0 and source_along < 0.0 and source_level <= margin {
-    return :chosen(opposite(ahead))
-  }
+  is_ahead = axis.up < 0.0 and source_along > 0.0 and source_level >= -margin
+  is_behind = axis.up > 0.0 and source_along < 0.0 and source_level <= margin
+  if not (is_ahead or is_behind) { return both(ahead, :contradicted) }
 
-  both(ahead, :contradicted)
+  // Noise that tips the line past the vertical or the horizontal turns its lower end around.
+  if incidence < scatter(line) { return both(ahead, :too_steep) }
+  if 900 - incidence < scatter(line) { return both(ahead, :too_shallow) }
+
+  :chosen(if is_ahead { ahead } else { opposite(ahead) })
 }
 
 // Returns how far `peak` goes on the map toward the heading of `axis`, which isn't vertical.
@@ -109,36 +127,40 @@ pub spec fn Direction.lies_along(self, axis: Motion) -> Bool {
   }
 }
 
-// Whether a back azimuth is chosen just when the first motion can choose one, and a doubt is the
-// true reason why not.
-pub spec fn Direction.is_decided_by(self, axis: Motion, first: FirstMotion?) -> Bool {
+// Whether a back azimuth is chosen just when the first motion and the line can choose one, and a
+// doubt is the first true reason why not.
+pub spec fn Direction.is_decided_by(self, line: Polarization, first: FirstMotion?) -> Bool {
   seen = first else return @answer is :undecided(_, _, :noise_unknown)
   is_weak = seen.peak.up.abs() < seen.noise_level
   is_level = @incidence == 900
+  is_agreed = not is_weak and not is_level and agrees(line.axis, seen)
   match @answer {
-    :chosen(_) => not is_weak and not is_level and agrees(axis, seen)
+    :chosen(_) => is_agreed and scatter(line) <= @incidence <= 900 - scatter(line)
     :undecided(_, _, :noise_unknown) => false
     :undecided(_, _, :below_noise) => is_weak
     :undecided(_, _, :level) => not is_weak and is_level
     :undecided(_, _, :no_swing) => not is_weak and not is_level and seen.peak.up == 0.0
     :undecided(_, _, :contradicted) =>
-      not is_weak and not is_level and seen.peak.up != 0.0 and not agrees(axis, seen)
+      not is_weak and not is_level and seen.peak.up != 0.0 and not agrees(line.axis, seen)
+    :undecided(_, _, :too_steep) => is_agreed and @incidence < scatter(line)
+    :undecided(_, _, :too_shallow) =>
+      is_agreed and @incidence >= scatter(line) and @incidence > 900 - scatter(line)
   }
 }
 
-pub fn resolve(axis: Motion, first: FirstMotion?) -> Direction {
-  claim if succeeds { result.lies_along(axis) }
-  claim if succeeds { result.is_decided_by(axis, first) }
-  claim fails == (incidence_of(axis) == 0)
+pub fn resolve(line: Polarization, first: FirstMotion?) -> Direction {
+  claim if succeeds { result.lies_along(line.axis) }
+  claim if succeeds { result.is_decided_by(line, first) }
+  claim fails == (incidence_of(line.axis) == 0)
 
-  incidence = incidence_of(axis)
+  incidence = incidence_of(line.axis)
   if incidence == 0 { fail StraightUp {} }
-  Direction { answer: choose(axis, heading(axis), incidence, first), incidence }
+  Direction { answer: choose(line, heading(line.axis), incidence, first), incidence }
 }
 
 // No first motion, however badly it's picked or measured, can turn a back azimuth around.
-pub proof fn never_reversed(axis: Motion, one: FirstMotion?, other: FirstMotion?) {
-  claim if resolve(axis, one) returns a and resolve(axis, other) returns b {
+pub proof fn never_reversed(line: Polarization, one: FirstMotion?, other: FirstMotion?) {
+  claim if resolve(line, one) returns a and resolve(line, other) returns b {
     if a.answer is :chosen(_) and b.answer is :chosen(_) { a == b }
   }
 }
