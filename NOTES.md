@@ -1,28 +1,11 @@
 # Notes
 
 ## Open questions about the spec
-- **Should drift be taken out first?** The spec has no filter, so there's none. But the sample at the
-  pick is the farthest that a steady drift has gone, so it beats the noise. A record with no earthquake,
-  which drifted by twice its noise each second, got a chosen back azimuth in 99% of runs. Taking out
-  the noise's trend would stop that, and would change every reported first motion and noise level.
-- **Should the pick be trusted to the sample?** By default its first two samples are passed over if
-  they're within the noise. So a weak first swing that short, as at a low rate, is missed, and the
-  second swing chooses despite rule 3. `--pick-slack 0` rules that out, but gave two candidates for half
-  of the strong waves that were picked at their onset. Either way, a sample of noise at the pick that
-  beats all those before it is taken for the first motion.
-- **Which way does the sensor lean?** A tilt and an azimuth are only two of the three angles that fix
-  a sensor. It's taken to lean toward its azimuth, unless `--tilt-toward` says otherwise.
-- **What is the noise level?** It's taken to be the largest vertical motion before the pick, and not
-  the RMS, which a third of all noise samples would beat.
-- **What if the first motion contradicts the covariance?** The spec names one case in which neither
-  back azimuth is chosen. Neither is chosen either when the two together don't put the source below
-  the sensor, or when the record has too little before the pick to measure the noise. A push and a
-  pull from one source move along the same line, so a chosen source is always at that line's lower
-  end, and a wave that really comes from above gets the opposite back azimuth.
+None.
 
 ## Rules that must always hold
 1. The back azimuth points at the earthquake, and never away from it, whether the ground first moves
-   up or down.
+   up or down, within the limits that README.md gives.
 2. However my sensor is tilted and turned, I get the answer that an upright one would give.
 3. If the first motion is smaller than the noise before the pick, I get both candidates, half a turn
    apart, and neither is chosen.
@@ -38,12 +21,13 @@
 - The pick and each length of time go to the nearest sample, and the window includes both its ends.
 - A pick outside the record is refused, even if its window would overlap the record.
 - The noise and the first motion are measured from the mean of the noise, so an offset doesn't count.
-  Nothing is filtered.
+  The noise level is the largest vertical motion there, and not the RMS.
 - The noise ends at the sample before the pick, is clipped to the record, and needs two samples.
+  With fewer, neither candidate is chosen.
 - The first motion is the top of the first vertical swing from the pick on, inside the window. The
   first `--pick-slack` samples start that swing only if they're larger than the noise. If no swing
   starts, the first motion is zero.
-- A first motion exactly as large as the noise does choose.
+- A first motion exactly as large as the noise isn't smaller than it, so it can choose.
 - In measuring the noise and the first motion, a difference of up to 1e-13 of the largest sample in the
   noise, or in the window from the pick on, is rounding and doesn't count.
 - Neither candidate is chosen if, on the map, the first motion puts the source on the other side

@@ -30,8 +30,16 @@ You get them too, with the first of these reasons that applies, if:
 Each angle is rounded to a tenth of a degree first, and one that equals its limit still chooses. The
 plots give the same reason as the report.
 
-Set `--after` so that the window ends before the S wave, and filter out any drift beforehand. Either
-can give a wrong back azimuth with a high rectilinearity.
+## Limits
+
+- The wave is taken to come from below. One from above gets the opposite back azimuth.
+- Drift can pass for a first motion, even in a record with no earthquake. Nothing is filtered, so take
+  out any drift beforehand.
+- The slack (`--pick-slack`) can skip a weak first swing of a sample or two. The second swing is then
+  taken for the first motion.
+- The checks on the 45° angle and on the scatter make a wrong bearing rare, but can't rule it out. An S
+  wave can still drag the line, so set `--after` to end the window before it. The checks also hold back
+  some right answers for weak, steep waves.
 
 ## The sample file
 
@@ -99,5 +107,4 @@ Only tested: all that the plots show, that the answer points at the earthquake h
 and that the exit code says how the run ended. The tests locate synthetic earthquakes from generated
 directions, sensor orientations, noise and S waves, compare the analysis with an exact model, read the
 plotted paths back, and run a whole day at 100 samples a second. No record of a real earthquake has been
-tried. The back azimuth can still be wrong, or even reversed, for a wave that's nearly vertical, nearly
-horizontal or from above, or with an S wave or drift in the window, as NOTES.md describes.
+tried.
