@@ -16,17 +16,23 @@ None.
    refused run writes none.
 7. A chosen back azimuth comes from a line that's within 45° of the first motion, and at least its
    scatter away from both the vertical and the horizontal.
+8. The filter never looks ahead. A filtered sample depends only on that sample and earlier ones, so
+   the earthquake can't leak into the noise, and what follows the window can't change the answer.
+9. No settling sample is ever in the window or the noise.
+10. With a filter too, I get the answer that an upright sensor would give, and a constant offset on
+    any component doesn't change it.
 
 ## Other rules
 - The pick and each length of time go to the nearest sample, and the window includes both its ends.
 - A pick outside the record is refused, even if its window would overlap the record.
 - The noise and the first motion are measured from the mean of the noise, so an offset doesn't count.
   The noise level is the largest vertical motion there, and not the RMS.
-- The noise ends at the sample before the pick, is clipped to the record, and needs two samples.
-  With fewer, neither candidate is chosen.
+- The noise ends at the sample before the pick, is clipped to the record and past any settling
+  samples, and needs two samples. With fewer, neither candidate is chosen.
 - The first motion is the top of the first vertical swing from the pick on, inside the window. The
-  first `--pick-slack` samples start that swing only if they're larger than the noise. If no swing
-  starts, the first motion is zero.
+  samples of the slack start that swing only if they're larger than the noise. If no swing starts,
+  the first motion is zero.
+- The slack is `--pick-slack`, plus half a period of any `--lowpass` corner, to the nearest sample.
 - A first motion exactly as large as the noise isn't smaller than it, so it can choose.
 - In measuring the noise and the first motion, a difference of up to 1e-13 of the largest sample in the
   noise, or in the window from the pick on, is rounding and doesn't count.
@@ -40,3 +46,11 @@ None.
 - If the plots' file is a link, the file that it leads to is what's checked and replaced. So
   `--plot /dev/stdout` is checked too, if the output goes to an ordinary file.
 - If the plots' file is there but can't be read, the command leaves it, and exits with 3.
+- `--highpass` and `--lowpass` are four-pole digital Butterworth filters, with a gain of 1/√2 at the
+  corner. They run once, forward, as if the record's first sample had held forever before it. All
+  that's measured or plotted is filtered, and times aren't corrected for the delay.
+- A corner is above 0 and below half the rate, and the high-pass one is below the low-pass one.
+  Otherwise the command exits with 2, ahead of any refusal of the pick or the window.
+- The first 3 seconds divided by the lowest corner are settling samples. The window is clipped there,
+  and a pick on one is refused.
+- A filtered report ends with a line that gives the corners, and the plots show the same line.
