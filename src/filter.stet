@@ -1,0 +1,65 @@
+// Four-pole Butterworth filters, which run forward in time, a sample at a time.
+import math { pi }
+import ./motion { Motion }
+import ./record { Rate }
+
+// In hertz. With neither, nothing is filtered.
+pub data Corners { highpass: F64? = none, lowpass: F64? = none }
+
+type Pass = high | low
+
+// Two poles, as two integrators in a loop that follow the trapezoidal rule. That's the bilinear
+// transform, and unlike the usual difference equation it stays accurate at a corner far below the
+// rate.
+type Section {
+  pass: Pass,
+  gain: F64,  // each integrator's, prewarped
+  damping: F64,
+  band_state: Motion = motion.still,
+  low_state: Motion = motion.still,
+}
+
+// Takes the next sample, and returns it filtered.
+fn Section.step(edit self, sample: Motion) -> Motion {
+  scale = 1.0 / (1.0 + @gain * (@gain + @damping))
+  band = @band_state * scale + (sample - @low_state) * (@gain * scale)
+  low = @low_state + band * @gain
+  @band_state = band * 2.0 - @band_state
+  @low_state = low * 2.0 - @low_state
+  match @pass {
+    :high => sample - band * @damping - low
+    :low => low
+  }
+}
+
+type Butterworth { first: Section, second: Section }
+
+// The poles are an eighth and three eighths of a half turn from the negative real axis.
+fn Butterworth.new(pass: Pass, corner: F64, rate: Rate) -> Butterworth {
+  gain = (pi * (corner / rate)).tan()
+  Butterworth {
+    first: Section { pass, gain, damping: 2.0 * (pi / 8.0).cos() },
+    second: Section { pass, gain, damping: 2.0 * (3.0 * pi / 8.0).cos() },
+  }
+}
+
+fn Butterworth.step(edit self, sample: Motion) -> Motion { @second.step(@first.step(sample)) }
+
+// A filter at one instant. It starts at rest.
+pub type Filter { highpass: Butterworth?, lowpass: Butterworth?, pub readonly output: Motion }
+
+pub fn Filter.new(corners: Corners, rate: Rate) -> Filter {
+  Filter {
+    highpass: corners.highpass.map(corner => Butterworth(:high, corner, rate)),
+    lowpass: corners.lowpass.map(corner => Butterworth(:low, corner, rate)),
+    output: motion.still,
+  }
+}
+
+// Returns the filter one sample later.
+pub fn Filter.fed(take self, sample: Motion) -> Filter {
+  @output = sample
+  if edit @highpass is some(stage) { @output = stage.step(@output) }
+  if edit @lowpass is some(stage) { @output = stage.step(@output) }
+  self
+}

@@ -1,0 +1,76 @@
+import ./butterworth
+
+type Hertz = Int where 1 <= it < 50
+
+fn outputs(corners: Corners, rate: Rate, samples: [Motion]) -> List<Motion> {
+  var running = Filter(corners, rate), filtered = List<Motion>()
+  for sample in samples {
+    running = running.fed(sample)
+    filtered.push(running.output)
+  }
+
+  filtered
+}
+
+// Returns what is left of a circular motion of size 1 after `count` samples, at 100 a second.
+fn gain_at(hertz: F64, corners: Corners, count: Int) -> F64 {
+  var running = Filter(corners, 100.0)
+  for index in 0..count {
+    angle = 2.0 * pi * hertz * F64(index) / 100.0
+    running = running.fed(Motion { up: 0.0, north: angle.cos(), east: angle.sin() })
+  }
+
+  running.output.length()
+}
+
+test "the gain at any frequency is that of a four-pole Butterworth filter" (
+  corner: Hertz,
+  hertz: Hertz,
+) {
+  ratio = (pi * F64(hertz) / 100.0).tan() / (pi * F64(corner) / 100.0).tan()
+  expect gain_at(F64(hertz), Corners { lowpass: F64(corner) }, 1200)
+    .is_near(1.0 / (1.0 + ratio.powi(8)).sqrt(), 1e-9)
+  expect gain_at(F64(hertz), Corners { highpass: F64(corner) }, 1200)
+    .is_near(1.0 / (1.0 + ratio.powi(-8)).sqrt(), 1e-9)
+}
+
+test "the gain at the corner is 1/√2, even near 0 or near half the rate" {
+  corner = each(0.01, 5.0, 49.99)
+  corners = each(Corners { highpass: corner }, Corners { lowpass: corner })
+  expect gain_at(corner, corners, 120_000).is_near(0.5.sqrt(), 1e-9)
+}
+
+test "each component agrees with the difference equations, sample by sample" (
+  counts: List<(i16, i16, i16)>,
+  high: Hertz?,
+  low: Hertz?,
+) {
+  corners = Corners {
+    highpass: high.map(hertz => F64(hertz)),
+    lowpass: low.map(hertz => F64(hertz)),
+  }
+
+  samples = [motion.still]
+    + counts.map(each => Motion { up: F64(each.0), north: F64(each.1), east: F64(each.2) })
+  model = [
+    samples.map(each => each.up),
+    samples.map(each => each.north),
+    samples.map(each => each.east),
+  ].map(values => butterworth.filtered(values, corners.highpass, corners.lowpass, 100.0))
+  for index, output in outputs(corners, 100.0, samples) {
+    expected = Motion { up: model[0][index], north: model[1][index], east: model[2][index] }
+    expect (output - expected).length() < 1e-7
+  }
+}
+
+test "the largest values don't overflow, at any corner" {
+  corner = each(0.01, 25.0, 49.99999999999999)
+  corners = each(Corners { highpass: corner }, Corners { lowpass: corner })
+  run = each(1, 2, 5000)
+  samples = List.filled_by(10_000, index => Motion {
+    ..motion.still,
+    up: if index / run % 2 == 0 { 4e300 } else { -4e300 },
+  })
+
+  expect outputs(corners, 100.0, samples).all(output => output.up.abs() < 2e301)
+}
