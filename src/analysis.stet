@@ -1,5 +1,6 @@
 // Takes a record from the sensor's readings to the answer.
 import ./direction { Direction }
+import ./filter { Corners, Filter }
 import ./first_motion { FirstMotion }
 import ./motion { Motion }
 import ./orientation { Orientation }
@@ -17,12 +18,14 @@ pub data Settings {
   min_samples: Int,
   noise: Seconds,
   pick_slack: Int,
+  corners: Corners = Corners {},
 }
 
 pub data Analysis {
   rate: Rate,
+  corners: Corners,
   window: Window,
-  path: List<Motion>,  // the window's samples, rotated
+  path: List<Motion>,  // the window's samples, rotated and filtered
   polarization: Polarization,
   first_motion: FirstMotion?,
   direction: Direction,
@@ -36,6 +39,18 @@ fn sample_count(record: Record, length: Seconds) -> Size {
   (length * record.rate).round().to_int_clamped(0, record.readings.size)
 }
 
+// Returns that many periods of a corner in the same way, or 0 if there's no corner. Going by way of
+// seconds would round some exact halves down.
+fn period_count(record: Record, periods: F64, corner: F64?) -> Size {
+  hertz = corner else return 0
+  (record.rate / hertz * periods).round().to_int_clamped(0, record.readings.size)
+}
+
+// Returns how many samples the filter rings for. A high-pass corner is the lower of two.
+fn settling(record: Record, corners: Corners) -> Size {
+  period_count(record, 3.0, corners.highpass else corners.lowpass)
+}
+
 fn choose_window(record: Record, settings: Settings) -> Window {
   pick = (settings.pick * record.rate).round().to_int() else fail window.BadWindow.pick_outside
   request = window.Request {
@@ -43,6 +58,7 @@ fn choose_window(record: Record, settings: Settings) -> Window {
     before: sample_count(record, settings.before),
     after: sample_count(record, settings.after),
     min_samples: settings.min_samples,
+    settling: settling(record, settings.corners),
   }
 
   window.clip(request, record.readings.size)
@@ -58,12 +74,36 @@ fn rotated(record: Record, settings: Settings, first: Int, end: Int) -> List<Mot
   record.readings[first..end].map(each => settings.orientation.to_ground(each))
 }
 
-// Whether the pick is in the record, with enough of the samples that were asked for around it.
+// Returns the same samples, filtered. Each is measured from the record's first, so that the filter
+// can start at rest as if that one had held forever. This takes off any offset before it can add to
+// the rounding, and no result depends on an offset.
+fn filtered(record: Record, settings: Settings, first: Int, end: Int) -> List<Motion> {
+  var running = Filter(settings.corners, record.rate), kept = List<Motion>()
+  for index, reading in record.readings[..end] {
+    running = running.fed(settings.orientation.to_ground(reading - record.readings[0]))
+    if index >= first { kept.push(running.output) }
+  }
+
+  kept
+}
+
+// Returns the samples from `first` up to `end`, as they're analyzed.
+fn samples(record: Record, settings: Settings, first: Int, end: Int) -> List<Motion> {
+  if settings.corners.is_empty() {
+    rotated(record, settings, first, end)
+  } else {
+    filtered(record, settings, first, end)
+  }
+}
+
+// Whether the pick is in the record and past the settling samples, with enough of the samples that
+// were asked for around it.
 spec fn has_window(record: Record, settings: Settings) -> Bool {
   pick = (settings.pick * record.rate).round().to_int() else return false
-  earlier = min(sample_count(record, settings.before), pick)
+  usable = settling(record, settings.corners)
+  earlier = min(sample_count(record, settings.before), pick - usable)
   later = min(sample_count(record, settings.after), record.readings.size - 1 - pick)
-  0 <= pick < record.readings.size and earlier + 1 + later >= max(settings.min_samples, 2)
+  usable <= pick < record.readings.size and earlier + 1 + later >= max(settings.min_samples, 2)
 }
 
 pub fn analyze(record: Record, settings: Settings) -> Analysis {
@@ -73,10 +113,15 @@ pub fn analyze(record: Record, settings: Settings) -> Analysis {
       and result.window.last - result.window.first + 1 >= settings.min_samples
   }
 
-  // Any other window is accepted, though its motion may still be refused.
-  claim (fails window.BadWindow) == not has_window(record, settings)
+  // Nor from one that holds a settling sample.
+  claim if succeeds { result.window.first >= settling(record, settings.corners) }
 
-  // The window has just the samples that were asked for and that the record has.
+  // A bad corner is refused first. Any other window is accepted, though its motion may be refused.
+  claim (fails filter.BadCorner) == not settings.corners.suit(record.rate)
+  claim (fails window.BadWindow)
+    == (settings.corners.suit(record.rate) and not has_window(record, settings))
+
+  // The window has just the samples that were asked for and that the record has after those.
   claim if succeeds {
     (settings.pick * record.rate).round().to_int() == result.window.pick
   }
@@ -84,7 +129,7 @@ pub fn analyze(record: Record, settings: Settings) -> Analysis {
   claim if succeeds {
     before = sample_count(record, settings.before)
     after = sample_count(record, settings.after)
-    every index in 0..record.readings.size {
+    every index in settling(record, settings.corners)..record.readings.size {
       (result.window.first <= index <= result.window.last)
         == (result.window.pick - before <= index <= result.window.pick + after)
     }
@@ -92,20 +137,20 @@ pub fn analyze(record: Record, settings: Settings) -> Analysis {
 
   // The line of motion comes from all of those samples, and no others.
   claim if succeeds {
-    identical(result.path, rotated(record, settings, result.window.first, result.window.last + 1))
+    identical(result.path, samples(record, settings, result.window.first, result.window.last + 1))
   }
 
   claim if succeeds {
     identical(result.polarization, polarization.estimate(result.path))
   }
 
-  // The noise is the samples just before the pick, for as long as was asked.
+  // The noise is the samples just before the pick, for as long as was asked, but no settling one.
   claim if succeeds {
     pick = result.window.pick
-    length = min(sample_count(record, settings.noise), pick)
+    length = min(sample_count(record, settings.noise), pick - settling(record, settings.corners))
     match result.first_motion {
       some(first) =>
-        length >= 2 and first.has_level_of(rotated(record, settings, pick - length, pick))
+        length >= 2 and first.has_level_of(samples(record, settings, pick - length, pick))
       none => length < 2
     }
   }
@@ -119,9 +164,9 @@ pub fn analyze(record: Record, settings: Settings) -> Analysis {
   // What those two allow for rounding comes from the same samples.
   claim if succeeds and result.first_motion is some(first) {
     pick = result.window.pick
-    length = min(sample_count(record, settings.noise), pick)
+    length = min(sample_count(record, settings.noise), pick - settling(record, settings.corners))
     arrival = result.path[pick - result.window.first..]
-    first.has_blur_of(rotated(record, settings, pick - length, pick), arrival)
+    first.has_blur_of(samples(record, settings, pick - length, pick), arrival)
   }
 
   // No back azimuth is chosen unless the noise was measured, and the first motion isn't below it.
@@ -137,15 +182,18 @@ pub fn analyze(record: Record, settings: Settings) -> Analysis {
     result.direction.is_decided_by(result.polarization, result.first_motion)
   }
 
+  settings.corners.check(record.rate)
   span = choose_window(record, settings)
-  noise_start = max(span.pick - sample_count(record, settings.noise), 0)
-  noise = rotated(record, settings, noise_start, span.pick)
-  path = rotated(record, settings, span.first, span.last + 1)
+  noise_start =
+    max(span.pick - sample_count(record, settings.noise), settling(record, settings.corners))
+  noise = samples(record, settings, noise_start, span.pick)
+  path = samples(record, settings, span.first, span.last + 1)
 
   line = polarization.estimate(path)
   onset = first_motion.measure(noise, path[span.pick - span.first..], settings.pick_slack)
   Analysis {
     rate: record.rate,
+    corners: settings.corners,
     window: span,
     path,
     polarization: line,

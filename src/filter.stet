@@ -6,6 +6,33 @@ import ./record { Rate }
 // In hertz. With neither, nothing is filtered.
 pub data Corners { highpass: F64? = none, lowpass: F64? = none }
 
+pub fn Corners.is_empty(self) -> Bool { @highpass is none and @lowpass is none }
+
+pub table BadCorner | message: Str {
+  out_of_range      | "a corner has to be above 0 and below half the record's rate"
+  crossed           | "the high-pass corner has to be below the low-pass corner"
+}
+
+pub BadCorner is Shown {
+  fn text(self) -> Text { @message }
+}
+
+pub spec fn Corners.suit(self, rate: Rate) -> Bool {
+  match (@highpass, @lowpass) {
+    (none, none) => true
+    (some(corner), none) | (none, some(corner)) => 0.0 < corner < rate / 2.0
+    (some(high), some(low)) => 0.0 < high < low < rate / 2.0
+  }
+}
+
+pub fn Corners.check(self, rate: Rate) {
+  claim succeeds == @suit(rate)
+
+  if @highpass is some(high) and not (0.0 < high < rate / 2.0) { fail BadCorner.out_of_range }
+  if @lowpass is some(low) and not (0.0 < low < rate / 2.0) { fail BadCorner.out_of_range }
+  if (@highpass, @lowpass) is (some(high), some(low)) and high >= low { fail BadCorner.crossed }
+}
+
 type Pass = high | low
 
 // Two poles, as two integrators in a loop that follow the trapezoidal rule. That's the bilinear

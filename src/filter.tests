@@ -74,3 +74,17 @@ test "the largest values don't overflow, at any corner" {
 
   expect outputs(corners, 100.0, samples).all(output => output.up.abs() < 2e301)
 }
+
+test "a corner is above 0 and below half the rate, and the high-pass one is the lower" {
+  Corners {}.check(40.0)
+  Corners { highpass: 5e-324, lowpass: 19.999 }.check(40.0)
+  expect Corners { highpass: each(5.0, 6.0), lowpass: 5.0 }.check(40.0) fails :crossed
+
+  bad = each(-1.0, 0.0, 20.0, 1e308)
+  corners = each(
+    Corners { highpass: bad },
+    Corners { lowpass: bad },
+    Corners { highpass: 1.0, lowpass: bad },
+  )
+  expect corners.check(40.0) fails :out_of_range
+}

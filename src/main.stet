@@ -5,6 +5,7 @@ import cli
 import io
 import system
 import ./analysis { Seconds }
+import ./filter { Corners }
 import ./orientation { Heading, Orientation, Tilt }
 import ./plot
 import ./record { Record }
@@ -12,6 +13,16 @@ import ./report
 
 type MinSamples = Int where it >= 1, "has to be at least 1"
 type Slack = Int where it >= 0, "can't be negative"
+
+// This is a type of its own so that `inf` and `nan` are refused as corners too.
+data Corner { hertz: F64 }
+
+Corner is Shown, FromText {
+  misfit = "must be a corner's frequency in hertz, such as 0.5"
+
+  fn text(self) -> Text { "{@hertz}" }
+  fn read(text: Str) -> Corner? { Corner { hertz: try text.to_float() } }
+}
 
 // Finds where an earthquake's P wave came from, in one borehole station's record.
 data Options {
@@ -26,6 +37,8 @@ data Options {
   min_samples: MinSamples = 10,  // refuse a window with fewer samples
   noise: Seconds = 2.0,          // how long before the pick to measure the noise
   pick_slack: Slack = 2,         // how many samples early the pick may be
+  highpass: Corner?,             // filter out what's below this frequency
+  lowpass: Corner?,              // filter out what's above this frequency
 }
 
 Options is cli.Cli {
@@ -37,7 +50,9 @@ Options is cli.Cli {
   plot as "--plot FILE",
   before as "--before SECONDS",
   after as "--after SECONDS",
-  noise as "--noise SECONDS"
+  noise as "--noise SECONDS",
+  highpass as "--highpass HZ",
+  lowpass as "--lowpass HZ"
 }
 
 fn Options.settings(self) -> analysis.Settings {
@@ -49,6 +64,7 @@ fn Options.settings(self) -> analysis.Settings {
     min_samples: @min_samples,
     noise: @noise,
     pick_slack: @pick_slack,
+    corners: Corners { highpass: @highpass?.hertz, lowpass: @lowpass?.hertz },
   }
 }
 
@@ -136,7 +152,11 @@ fn run(options: Options) {
   }
 
   samples = read_record(options.record, redirected) catch e { fail Failure.bad_input("{e}") }
-  found = analysis.analyze(samples, options.settings()) catch e { fail Failure.refused("{e}") }
+  found = analysis.analyze(samples, options.settings()) catch e {
+    if e is filter.BadCorner(_) { fail Failure.bad_input("{e}") }
+    fail Failure.refused("{e}")
+  }
+
   figure = plot.svg(found)
 
   is_kept = must_keep(plot_path) catch e { fail Failure.write_failed("{e}") }

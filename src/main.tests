@@ -4,6 +4,7 @@ import server/scenarios {
   run_command, start_command,
 }
 import ./quakes { Quake }
+import ./records
 
 const upright = "--tilt 0 --azimuth 0"
 const not_a_picture = "the plots would overwrite a file that doesn't start with <svg"
@@ -522,4 +523,141 @@ test "whatever fails, the plots are the old ones or the new ones" with scenarios
 test "two runs at once leave the plots of one or the other" with scenarios {
   command = "weak --pick 2 --min-samples 3 {upright}"
   with_tool(() => check_concurrent("{command} --after 2", "{command} --after 3"))
+}
+
+// Runs the command on a record in which commas stand for line breaks.
+fn run_on(contents: Str, options: Str) -> CommandResult {
+  write_file("r.txt", contents.replace(", ", "\n"))
+  run_command("r.txt {options}")
+}
+
+fn run_microseism(options: Str, contents: Str = records.microseism) -> CommandResult {
+  run_command("- --tilt 12 --azimuth 140 {options}", input: contents)
+}
+
+test "with no filter, the microseism's direction is found" with scenarios {
+  stdout = """
+    back azimuth: 3166 tenths of a degree (316.6°)
+    incidence: 168 tenths of a degree (16.8°)
+    first motion: down 1842 at 4.5 s
+    noise level: 1198
+    rectilinearity: 0.981
+    window: 3.95 s to 4.5 s, 23 samples
+
+    """
+  with_tool(() => {
+    expect run_microseism("--pick 4") == CommandResult { stdout }
+  })
+}
+
+test "a high-pass finds the P wave under it, whatever follows the window" with scenarios {
+  stdout = """
+    back azimuth: 601 tenths of a degree (60.1°)
+    incidence: 298 tenths of a degree (29.8°)
+    first motion: up 74.77 at 4.025 s
+    noise level: 4.259
+    rectilinearity: 0.999
+    window: 3.95 s to 4.5 s, 23 samples
+    filter: high-pass 2 Hz
+
+    """
+  lines = records.microseism.lines()
+  spikes = List.filled_by(9, index => "{9_000_000 - index % 2 * 18_000_000} -7000000 8000000\n")
+  spoiled = lines[..lines.size - 9].join("\n") + "\n" + spikes.join("")
+  contents = each(records.microseism, spoiled[..])
+  with_tool(() => {
+    expect run_microseism("--pick 4 --highpass 2", contents) == CommandResult { stdout }
+  })
+}
+
+test "the window and the noise are clipped to where the filter has settled" with scenarios {
+  stdout = """
+    back azimuth: 602 tenths of a degree (60.2°)
+    incidence: 299 tenths of a degree (29.9°)
+    first motion: up 95.86 at 4.025 s
+    noise level: 3.731
+    rectilinearity: 0.999
+    window: 3.75 s to 4.5 s, 31 samples
+    filter: high-pass 0.8 Hz
+
+    """
+  with_tool(() => {
+    expect run_microseism("--pick 4 --highpass 0.8 --before 1") == CommandResult { stdout }
+    expect run_microseism("--pick 4 --highpass 0.8 --before 1 --min-samples 32")
+      == failure(1, "the window holds 31 of the record's samples, but the minimum is 32")
+  })
+}
+
+test "a low-pass finds the P wave under a hum" with scenarios {
+  stdout = """
+    back azimuth: 3008 tenths of a degree (300.8°)
+    incidence: 411 tenths of a degree (41.1°)
+    first motion: down 82.12 at 1.76 s
+    noise level: 2.316
+    rectilinearity: 1.000
+    window: 1.54 s to 2.1 s, 29 samples
+    filter: low-pass 6 Hz
+
+    """
+  with_tool(() => {
+    expect run_on(records.hum, "--pick 1.6 --tilt 25 --azimuth 310 --lowpass 6")
+      == CommandResult { stdout }
+  })
+}
+
+test "a pick on a settling sample is refused, by the lowest corner" with scenarios {
+  reason =
+    "the pick is too early: the filter takes 3 seconds divided by its lowest corner to settle"
+  corners = each("--highpass 1", "--lowpass 1", "--highpass 1 --lowpass 10")
+  with_tool(() => {
+    expect run_microseism("--pick 2.975 {corners}") == failure(1, reason)
+    expect read_file("particle-motion.svg") is none
+    expect run_microseism("--pick 4 --highpass 5e-324") == failure(1, reason)
+    expect run_microseism("--pick 4.75 --lowpass 0.1")
+      == failure(1, "the pick is outside the record")
+
+    // The noise needs two samples that have settled.
+    for pick in ["3", "3.025", "3.05"] {
+      stdout = run_microseism("--pick {pick} {corners}").stdout
+      expect stdout.contains("window: 3 s to ")
+      expect stdout.contains("the noise can't be measured") == (pick != "3.05")
+    }
+  })
+}
+
+test "a settling time of just half a sample over is rounded up" with scenarios {
+  // At 30 samples a second, 3 / 7.2 seconds is 12.5 samples.
+  contents = records.microseism.replace("rate 40", "rate 30")
+  with_tool(() => {
+    expect run_microseism("--pick 0.4 --lowpass 7.2", contents).stderr.contains("settle")
+    expect run_microseism("--pick 0.433 --lowpass 7.2", contents).exit_code == 0
+  })
+}
+
+test "a bad corner exits with 2, ahead of any refusal of the pick or the window" with scenarios {
+  corners = each(
+    "--lowpass 20",
+    "--highpass 20",
+    "--highpass 0",
+    "--lowpass -1",
+    "--highpass nan",
+    "--lowpass inf",
+    "--highpass 5 --lowpass 5",
+  )
+  with_tool(() => {
+    for request in ["--pick 4", "--pick 1e308", "--pick 0", "--pick 4 --min-samples 99"] {
+      outcome = run_microseism("{request} {corners}")
+      expect outcome.exit_code == 2 and outcome.stdout == "" and outcome.stderr.contains("corner")
+    }
+
+    expect read_file("particle-motion.svg") is none
+  })
+}
+
+test "a report with two candidates ends with the corners too, to four digits" with scenarios {
+  with_tool(() => {
+    stdout = run_microseism("--pick 4 --noise 0 --highpass 1.23456 --lowpass 12.0").stdout
+    expect stdout.starts_with("back azimuth: not chosen")
+    expect stdout.ends_with(" samples\nfilter: high-pass 1.235 Hz, low-pass 12 Hz\n")
+  })
 }

@@ -10,6 +10,8 @@ pub type Rate = F64 where it > 0.0 and it.is_finite()
 // quarter turn clockwise from `h1`, as east is from north.
 pub data Reading { z: F64, h1: F64, h2: F64 }
 
+pub Reading is vector
+
 pub data Record { rate: Rate, readings: List<Reading> }
 
 pub table Problem | message: Str {

@@ -24,6 +24,20 @@ fn first_motion_lines(analysis: Analysis, first: FirstMotion) -> List<Text> {
   ["first motion: {swing}", "noise level: {amplitude_text(first.noise_level)}"]
 }
 
+// Returns none if nothing was filtered.
+pub fn filter_line(analysis: Analysis) -> Text? {
+  var passes = List<Text>()
+  if analysis.corners.highpass is some(corner) {
+    passes.push("high-pass {amplitude_text(corner)} Hz")
+  }
+
+  if analysis.corners.lowpass is some(corner) {
+    passes.push("low-pass {amplitude_text(corner)} Hz")
+  }
+
+  if passes.is_empty() { none } else { "filter: {passes.join(", ")}" }
+}
+
 spec fn spelled(tenths: Int) -> [u8] {
   "{tenths} tenths of a degree ({tenths / 10}.{tenths % 10}°)\n".bytes
 }
@@ -67,6 +81,7 @@ pub fn text(analysis: Analysis) -> Text {
   window = analysis.window
   span = "{time_text(analysis, window.first)} to {time_text(analysis, window.last)}"
   lines.push("window: {span}, {window.size()} samples")
+  if filter_line(analysis) is some(line) { lines.push(line) }
   direction_text(analysis.direction) + lines.join("\n") + "\n"
 }
 
