@@ -51,6 +51,12 @@ fn settling(record: Record, corners: Corners) -> Size {
   period_count(record, 3.0, corners.highpass else corners.lowpass)
 }
 
+// A low-pass makes the arrival rise slowly, so it adds half a period. The largest Int is already
+// longer than any window.
+fn slack(record: Record, settings: Settings) -> Int {
+  settings.pick_slack.saturating_add(period_count(record, 0.5, settings.corners.lowpass))
+}
+
 fn choose_window(record: Record, settings: Settings) -> Window {
   pick = (settings.pick * record.rate).round().to_int() else fail window.BadWindow.pick_outside
   request = window.Request {
@@ -158,7 +164,7 @@ pub fn analyze(record: Record, settings: Settings) -> Analysis {
   // The first motion is the first swing from the pick to the window's end.
   claim if succeeds and result.first_motion is some(first) {
     arrival = result.path[result.window.pick - result.window.first..]
-    first.is_first_swing_of(arrival, settings.pick_slack)
+    first.is_first_swing_of(arrival, slack(record, settings))
   }
 
   // What those two allow for rounding comes from the same samples.
@@ -190,7 +196,7 @@ pub fn analyze(record: Record, settings: Settings) -> Analysis {
   path = samples(record, settings, span.first, span.last + 1)
 
   line = polarization.estimate(path)
-  onset = first_motion.measure(noise, path[span.pick - span.first..], settings.pick_slack)
+  onset = first_motion.measure(noise, path[span.pick - span.first..], slack(record, settings))
   Analysis {
     rate: record.rate,
     corners: settings.corners,

@@ -1,4 +1,5 @@
 import random
+import ./butterworth
 import ./quakes { Quake }
 import ./record { Reading }
 
@@ -238,7 +239,7 @@ fn model_swing(heights: [Int], level: Int, slack: Int) -> (Int, Int) {
   var top: Int? = none
   for index, height in heights {
     if top is some(best) {
-      if height * heights[best] <= 0 { break }
+      if height.sign() * heights[best].sign() <= 0 { break }
       if height.abs() > heights[best].abs() { top = index }
     } else if height.abs() > level or (height != 0 and index >= slack) {
       top = index
@@ -401,5 +402,99 @@ test "ties go as they do in whole counts, however the sensor lies and whatever i
       expect (first.peak.up / unit).is_near(whole.peak.up, 1e-9 * whole.peak.up.abs())
       expect (first.noise_level / unit).is_near(whole.noise_level, 1e-9 * whole.noise_level)
     }
+  }
+}
+
+// What follows is a model of the filter's rules, for 60 samples at 4 a second.
+
+// In twentieths of a hertz, so that the settling time is 7 samples or more, and may be all of them.
+type Twentieths = Int where 3 <= it <= 39
+
+// Rounds a fraction to the nearest whole number, and a half up.
+fn nearest(top: Int, bottom: Int) -> Int { (2 * top + bottom) / (2 * bottom) }
+
+// Returns each kind of filter in turn.
+fn each_band(one: Twentieths, other: Twentieths) -> (Int?, Int?) {
+  if one == other or each(true, false) { return each((one, none), (none, one)) }
+  (min(one, other), max(one, other))
+}
+
+fn as_corners(high: Int?, low: Int?) -> Corners {
+  Corners {
+    highpass: high.map(each => F64(each) / 20.0),
+    lowpass: low.map(each => F64(each) / 20.0),
+  }
+}
+
+fn long_ground(seed: u64) -> List<Counts> {
+  var rng = random.new(seed)
+  List.filled_by(60, _ => [rng.below(2001) - 1000, rng.below(2001) + 4000, rng.below(2001) - 9000])
+}
+
+// Counts in billionths, so that the model above can take over.
+fn model_filter(ground: [Counts], corners: Corners) -> List<Counts> {
+  parts = [0, 1, 2].map(part => {
+    butterworth.filtered(
+      ground.map(each => F64(each[part])),
+      corners.highpass,
+      corners.lowpass,
+      4.0,
+    ).map(value => (value * 1e9).round().to_int() else panic("it's small"))
+  })
+
+  List.filled_by(ground.size, index => [parts[0][index], parts[1][index], parts[2][index]])
+}
+
+test "with a filter, the window, the noise and the first motion agree with a model, at every pick" (
+  seed: u64,
+  one: Twentieths,
+  other: Twentieths,
+  before: Length,
+  after: Length,
+  noise: Length,
+  pick_slack: Slack,
+) {
+  (high, low) = each_band(one, other)
+  corners = as_corners(high, low)
+  usable = nearest(240, min(high else 40, low else 40))
+  allowed = pick_slack + (low.map(each => nearest(40, each)) else 0)
+  ground = long_ground(seed)
+  model = model_filter(ground, corners)
+  for pick in 0..ground.size {
+    settings = Settings {
+      orientation: lying_sensor,
+      pick: F64(pick) / 4.0,
+      before: F64(before) / 4.0,
+      after: F64(after) / 4.0,
+      min_samples: 3,
+      noise: F64(noise) / 4.0,
+      pick_slack,
+      corners,
+    }
+
+    expected = between(model, max(pick - before, usable), pick + after)
+    found = analyze(recorded(ground), settings) catch refusal {
+      expect (refusal is window.BadWindow(:unsettled)) == (pick < usable)
+      expect (refusal is window.BadWindow(_)) == (pick < usable or expected.size < 3)
+      continue
+    }
+
+    // The program may leave out an offset.
+    expect pick >= usable and found.window.first == max(pick - before, usable)
+    expect found.path.size == expected.size
+    for index, counts in expected {
+      moved = (as_motion(counts) - as_motion(expected[0])) / 1e9
+      expect (found.path[index] - found.path[0] - moved).length() < 1e-7
+    }
+
+    quiet = between(model, max(pick - noise, usable), pick - 1)
+    expect (found.first_motion is none) == (quiet.size < 2)
+    first = found.first_motion else continue
+    level = quiet.map(each => scaled_height(each, quiet).abs()).max() else panic("there are two")
+    heights = between(model, pick, pick + after).map(each => scaled_height(each, quiet))
+    (delay, height) = model_swing(heights, level, allowed)
+    expect first.delay == delay
+    expect first.noise_level.is_near(F64(level) / F64(quiet.size) / 1e9, 1e-7)
+    expect first.peak.up.is_near(F64(height) / F64(quiet.size) / 1e9, 1e-7)
   }
 }

@@ -661,3 +661,29 @@ test "a report with two candidates ends with the corners too, to four digits" wi
     expect stdout.ends_with(" samples\nfilter: high-pass 1.235 Hz, low-pass 12 Hz\n")
   })
 }
+
+const weak_wave_band = "--pick 3 --tilt 8 --azimuth 75 --highpass 1.5 --lowpass 5"
+
+test "a low-pass adds to the slack, so noise after a good pick isn't the first swing"
+    with scenarios {
+  stdout = """
+    back azimuth: 2121 tenths of a degree (212.1°)
+    incidence: 314 tenths of a degree (31.4°)
+    first motion: up 5.091 at 3.14 s
+    noise level: 3.73
+    rectilinearity: 0.986
+    window: 2.94 s to 3.5 s, 29 samples
+    filter: high-pass 1.5 Hz, low-pass 5 Hz
+
+    """
+  with_tool(() => {
+    expect run_on(records.weak_wave, weak_wave_band) == CommandResult { stdout }
+  })
+}
+
+test "the largest slack can be added to" with scenarios {
+  with_tool(() => {
+    expect run_on(records.weak_wave, "{weak_wave_band} --pick-slack {Int.max_value()}").stdout
+      .contains("first motion: up 5.091 at 3.14 s\n")
+  })
+}

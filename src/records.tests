@@ -36,3 +36,32 @@ pub const hum = """
   -19887 14814 40149, -19892 15179 40000, -20203 14943 39858, -19868 14834 40161
   -19920 15195 39978, -20206 14930 39866, -19860 14871 40167
   """
+
+// A weak P wave at 3 s, between a slow swell and noise.
+pub const weak_wave = """
+  rate 50
+  90 -20 24, 92 -25 19, 100 -33 18, 103 -35 21, 97 -33 5, 85 -32 10, 95 -32 10, 98 -30 13
+  103 -38 8, 100 -40 4, 96 -36 1, 97 -38 3, 100 -34 12, 100 -37 5, 101 -36 0, 110 -36 -3
+  108 -46 0, 103 -46 1, 105 -41 -10, 93 -38 -17, 102 -51 -14, 95 -38 -5, 96 -46 -12, 102 -45 -16
+  94 -49 -4, 100 -47 -22, 95 -53 -22, 94 -47 -16, 106 -44 -24, 97 -50 -25, 94 -56 -17, 91 -45 -29
+  100 -50 -34, 99 -48 -37, 97 -57 -32, 93 -50 -29, 89 -57 -37, 99 -51 -40, 87 -47 -36, 90 -57 -41
+  84 -47 -44, 80 -55 -38, 82 -48 -46, 89 -55 -45, 82 -49 -54, 79 -46 -50, 81 -53 -54, 82 -54 -45
+  77 -46 -54, 72 -40 -44, 83 -38 -44, 75 -46 -48, 80 -39 -59, 71 -49 -54, 72 -42 -53, 66 -45 -55
+  65 -45 -54, 64 -38 -61, 63 -36 -61, 72 -40 -60, 63 -34 -61, 65 -34 -61, 62 -38 -65, 61 -37 -61
+  61 -26 -72, 59 -27 -64, 63 -29 -71, 57 -29 -66, 50 -34 -69, 48 -27 -71, 54 -26 -64, 52 -25 -66
+  60 -25 -68, 46 -18 -71, 52 -18 -75, 44 -22 -68, 43 -11 -75, 48 -11 -77, 51 -13 -72, 40 -6 -78
+  39 0 -75, 40 1 -72, 43 -3 -79, 38 -6 -78, 42 1 -76, 45 2 -77, 36 12 -77, 34 6 -73, 30 11 -72
+  30 12 -78, 28 16 -76, 36 18 -73, 31 23 -71, 31 24 -68, 34 32 -72, 30 30 -72, 26 22 -74
+  29 35 -73, 29 33 -76, 35 42 -83, 25 39 -73, 33 42 -79, 21 44 -78, 27 54 -78, 27 52 -75
+  32 48 -79, 34 70 -73, 24 58 -76, 26 55 -75, 18 64 -75, 24 73 -83, 31 70 -73, 26 75 -73
+  29 76 -75, 21 79 -71, 26 81 -70, 24 86 -70, 27 89 -78, 31 81 -79, 28 88 -68, 30 95 -77
+  37 95 -69, 32 100 -75, 29 96 -71, 38 106 -73, 34 104 -68, 37 105 -67, 42 113 -75, 39 120 -68
+  36 119 -68, 44 119 -66, 37 119 -65, 41 122 -71, 40 128 -64, 46 128 -61, 40 129 -69, 41 133 -62
+  43 137 -65, 49 142 -64, 47 140 -64, 43 141 -65, 50 145 -61, 56 144 -65, 59 147 -64, 58 153 -64
+  63 157 -60, 69 148 -64, 69 150 -59, 56 165 -60, 71 165 -56, 68 162 -56, 86 171 -65, 90 176 -76
+  109 179 -68, 109 182 -65, 109 173 -67, 100 181 -63, 96 183 -67, 85 166 -61, 76 174 -50
+  77 177 -49, 70 174 -49, 73 174 -48, 78 180 -45, 83 189 -46, 92 186 -51, 94 189 -54, 107 192 -57
+  116 191 -53, 115 195 -61, 115 191 -59, 125 186 -58, 122 198 -60, 120 198 -57, 128 196 -57
+  117 196 -53, 119 190 -53, 122 195 -49, 120 195 -48, 126 195 -47, 123 196 -51, 124 195 -55
+  132 189 -47, 138 188 -48, 140 197 -46
+  """
