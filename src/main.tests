@@ -687,3 +687,17 @@ test "the largest slack can be added to" with scenarios {
       .contains("first motion: up 5.091 at 3.14 s\n")
   })
 }
+
+test "the plots show the report's line on the filter, if it has one" with scenarios {
+  (options, line) = each(
+    ("--highpass 2", "high-pass 2 Hz"),
+    ("--lowpass 6 --noise 0", "low-pass 6 Hz"),
+    ("--highpass 1.5 --lowpass 5", "high-pass 1.5 Hz, low-pass 5 Hz"),
+  )
+  with_tool(() => {
+    expect run_microseism("--pick 4 {options}").stdout.ends_with("\nfilter: {line}\n")
+    expect read_file("particle-motion.svg") is some(svg) and svg.count(">filter: {line}<") == 1
+    expect run_microseism("--pick 4").exit_code == 0
+    expect read_file("particle-motion.svg") is some(svg) and not svg.contains("filter")
+  })
+}

@@ -138,6 +138,14 @@ fn legend(analysis: Analysis, reach: F64) -> Html {
     """
 }
 
+// It goes in the top right corner, which even a headline with two candidates doesn't reach.
+fn filter_label(analysis: Analysis) -> Html {
+  line = report.filter_line(analysis) else return ""
+  """
+    <text x="1095" y="34" text-anchor="end" fill="#555">{line}</text>
+    """
+}
+
 pub fn svg(analysis: Analysis) -> Text {
   center = motion.mean(analysis.path)
   reach = motion.reach(analysis.path, center)
@@ -148,7 +156,7 @@ pub fn svg(analysis: Analysis) -> Text {
     <rect width="1130" height="510" fill="#fff"/>
     <text x="35" y="34" font-size="19" font-weight="bold">{report.headline(analysis)}</text>
     <text x="35" y="56" fill="#555">{report.verdict(analysis)}</text>
-    {panels}{legend(analysis, reach)}
+    {panels}{legend(analysis, reach)}{filter_label(analysis)}
     </svg>
 
     """
