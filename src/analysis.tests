@@ -13,7 +13,7 @@ type Lean = Int where 0 <= it <= 1800
 
 fn degrees(tenths: Int) -> F64 { F64(tenths) / 10.0 }
 
-fn locate(quake: Quake, pick: F64 = 2.0) -> Direction {
+fn locate(quake: Quake, pick: F64 = 2.0, corners: Corners = Corners {}) -> Direction {
   var parser = record.Parser.new()
   for line in quake.file().lines() { parser.add_line(line) }
   settings = Settings {
@@ -24,6 +24,7 @@ fn locate(quake: Quake, pick: F64 = 2.0) -> Direction {
     min_samples: 10,
     noise: 2.0,
     pick_slack: 2,
+    corners,
   }
 
   analyze(parser.finish(), settings).direction
@@ -497,4 +498,115 @@ test "with a filter, the window, the noise and the first motion agree with a mod
     expect first.noise_level.is_near(F64(level) / F64(quiet.size) / 1e9, 1e-7)
     expect first.peak.up.is_near(F64(height) / F64(quiet.size) / 1e9, 1e-7)
   }
+}
+
+const bands = [
+  Corners { highpass: 2.0 },
+  Corners { lowpass: 8.0 },
+  Corners { highpass: 2.0, lowpass: 8.0 },
+]
+
+test "with a filter too, a clean wave is located exactly, however the sensor lies" (
+  bearing: Bearing,
+  incidence: Slope,
+  azimuth: Bearing,
+  tilt: Lean,
+  is_push: Bool,
+  offset: i32,
+) {
+  quake = Quake {
+    back_azimuth: degrees(bearing),
+    incidence: degrees(incidence),
+    amplitude: if is_push { 100.0 } else { -100.0 },
+    offset: F64(offset) / 3.0,
+    azimuth: degrees(azimuth),
+    tilt: degrees(tilt),
+  }
+
+  expect locate(quake, corners: each(bands)) == Direction { answer: :chosen(bearing), incidence }
+}
+
+test "nor do the record's units matter with a filter" {
+  amplitude = each(1e-310, 1e-9, 1e300)
+  expect locate(Quake { amplitude, azimuth: 45.0, tilt: 45.0 }, corners: each(bands))
+    == Direction { answer: :chosen(573), incidence: 300 }
+}
+
+test "a filter makes no motion out of an offset" (offset: i32, tilt: Lean) {
+  quake = Quake { amplitude: 0.0, offset: F64(offset) / 3.0, tilt: degrees(tilt) }
+  expect locate(quake, corners: each(bands)) fails polarization.NoPolarization.no_motion
+}
+
+// For `long_ground`. The pick is at sample 45, and the window ends at sample 55.
+fn late_pick(orientation: Orientation, corners: Corners) -> Settings {
+  Settings {
+    orientation,
+    pick: 11.25,
+    before: 0.5,
+    after: 2.5,
+    min_samples: 2,
+    noise: 3.0,
+    pick_slack: 2,
+    corners,
+  }
+}
+
+// These have all settled by sample 40.
+type Settled = Int where 6 <= it <= 39
+
+test "with a filter, neither the sensor's lie nor an offset changes the answer" (
+  seed: u64,
+  one: Settled,
+  other: Settled,
+  azimuth: Bearing,
+  tilt: Lean,
+  offset: (i32, i32, i32),
+) {
+  (high, low) = each_band(one, other)
+  (ground, corners) = (long_ground(seed), as_corners(high, low))
+  upright = late_pick(Orientation(0.0, 0.0, 0.0), corners)
+  counts = recorded_by(ground, 0.0, 0.0, 1.0).readings
+    .map(each => Reading { z: each.z.round(), h1: each.h1.round(), h2: each.h2.round() })
+  expected = analyze(
+    Record { rate: 4.0, readings: counts },
+    upright,
+  ) catch direction.StraightUp(_) {
+    return
+  }
+
+  // In whole counts, an offset doesn't even change the rounding.
+  shift = Reading { z: F64(offset.0), h1: F64(offset.1), h2: F64(offset.2) }
+  expect analyze(Record { rate: 4.0, readings: counts.map(each => each + shift * 1e6) }, upright)
+    == expected
+
+  tilted = recorded_by(ground, degrees(azimuth), degrees(tilt), 1.0).readings
+  orientation = Orientation(degrees(azimuth), degrees(tilt), degrees(azimuth))
+  found = analyze(
+    Record { rate: 4.0, readings: tilted.map(each => each + shift / 1e3) },
+    late_pick(orientation, corners),
+  )
+  expect found.direction == expected.direction
+  expect found.first_motion?.delay == expected.first_motion?.delay
+}
+
+test "the earthquake doesn't leak into the noise, and what follows the window changes nothing" (
+  seed: u64,
+  one: Settled,
+  other: Settled,
+  tail: List<(i32, i32, i32)>,
+) {
+  (high, low) = each_band(one, other)
+  (ground, settings) = (long_ground(seed), late_pick(lying_sensor, as_corners(high, low)))
+  expected = analyze(recorded(ground), settings) catch direction.StraightUp(_) { return }
+  others: List<Counts> = tail.map(each => [Int(each.0), Int(each.1), Int(each.2)])
+  expect analyze(recorded(ground[..56] + others), settings) == expected
+
+  found = analyze(
+    recorded(ground[..45] + [[5000, 0, 0]] + others),
+    settings,
+  ) catch direction.StraightUp(_) {
+    return
+  }
+
+  expect found.first_motion?.noise_level == expected.first_motion?.noise_level
 }
