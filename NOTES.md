@@ -35,7 +35,9 @@ None.
 - The slack is `--pick-slack`, plus half a period of any `--lowpass` corner, to the nearest sample.
 - A first motion exactly as large as the noise isn't smaller than it, so it can choose.
 - In measuring the noise and the first motion, a difference of up to 1e-13 of the largest sample in the
-  noise, or in the window from the pick on, is rounding and doesn't count.
+  noise, or in the window from the pick on, is rounding and doesn't count. With a filter, so is 1e-13
+  of how far those samples were from the record's first before filtering, and 1e-13 of their size as
+  they were read, unless they're whole counts.
 - Neither candidate is chosen if, on the map, the first motion puts the source on the other side
   from the line's lower end, by more than the noise level.
 - If the incidence rounds to 90.0°, or there's no vertical first motion, neither candidate is chosen.

@@ -102,6 +102,20 @@ fn samples(record: Record, settings: Settings, first: Int, end: Int) -> List<Mot
   }
 }
 
+// A filter can take off nearly all of a reading, but not its rounding error. So this returns the
+// size of the largest number that was rounded on its way into the filter, or 0 if there's no
+// filter. Whole counts are read exactly, so their offset doesn't count.
+fn unfiltered_size(record: Record, settings: Settings, first: Int, end: Int) -> F64 {
+  if settings.corners.is_empty() { return 0.0 }
+  var largest = 0.0
+  for reading in record.readings[first..end] {
+    largest = max(largest, (reading - record.readings[0]).length())
+    if not reading.is_whole() { largest = max(largest, reading.length()) }
+  }
+
+  largest
+}
+
 // Whether the pick is in the record and past the settling samples, with enough of the samples that
 // were asked for around it.
 spec fn has_window(record: Record, settings: Settings) -> Bool {
@@ -172,7 +186,8 @@ pub fn analyze(record: Record, settings: Settings) -> Analysis {
     pick = result.window.pick
     length = min(sample_count(record, settings.noise), pick - settling(record, settings.corners))
     arrival = result.path[pick - result.window.first..]
-    first.has_blur_of(samples(record, settings, pick - length, pick), arrival)
+    size = unfiltered_size(record, settings, pick - length, result.window.last + 1)
+    first.has_blur_of(samples(record, settings, pick - length, pick), arrival, size)
   }
 
   // No back azimuth is chosen unless the noise was measured, and the first motion isn't below it.
@@ -196,7 +211,8 @@ pub fn analyze(record: Record, settings: Settings) -> Analysis {
   path = samples(record, settings, span.first, span.last + 1)
 
   line = polarization.estimate(path)
-  onset = first_motion.measure(noise, path[span.pick - span.first..], slack(record, settings))
+  size = unfiltered_size(record, settings, noise_start, span.last + 1)
+  onset = first_motion.measure(noise, path[span.pick - span.first..], slack(record, settings), size)
   Analysis {
     rate: record.rate,
     corners: settings.corners,

@@ -610,3 +610,24 @@ test "the earthquake doesn't leak into the noise, and what follows the window ch
 
   expect found.first_motion?.noise_level == expected.first_motion?.noise_level
 }
+
+test "a filter takes off an offset or a drift, and doesn't leave its rounding as a first motion" (
+  azimuth: Bearing,
+  tilt: Lean,
+  size: i16,
+) {
+  // The ground moves only horizontally until four samples after the pick, when it's pushed up.
+  (offset, drift) = each((F64(size) * 1e3, 0), (0.0, Int(size)))
+  ground: List<Counts> = List.filled_by(200, index => {
+    push = if index < 194 { 0 } else { [50, 90, -50, -90, 0, 0][index - 194] }
+    [push, drift * index - push, index % 3]
+  })
+
+  readings = recorded_by(ground, degrees(azimuth), degrees(tilt), 1.0).readings
+    .map(each => Reading { ..each, z: each.z + offset })
+  orientation = Orientation(degrees(azimuth), degrees(tilt), degrees(azimuth))
+  settings = Settings { ..late_pick(orientation, Corners { highpass: 0.5 }), pick: 47.5 }
+  found = analyze(Record { rate: 4.0, readings }, settings)
+  expect found.first_motion is some(first) and (first.noise_level, first.delay) == (0.0, 4)
+  expect found.direction.answer is :chosen(_)
+}

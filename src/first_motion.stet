@@ -17,8 +17,9 @@ pub data FirstMotion {
   blur: F64,         // Lengths that differ by no more than this are equal, but for rounding.
 }
 
-fn blur_of(noise: [Motion], arrival: [Motion]) -> F64 {
-  rounding * max(motion.reach(noise, motion.still), motion.reach(arrival, motion.still))
+fn blur_of(noise: [Motion], arrival: [Motion], unfiltered_size: F64) -> F64 {
+  size = max(motion.reach(noise, motion.still), motion.reach(arrival, motion.still))
+  rounding * max(size, unfiltered_size)
 }
 
 // Returns zero or the noise level if only rounding keeps `height` from being that.
@@ -52,8 +53,13 @@ spec fn is_top(heights: [F64], start: Int, top: Int, blur: F64) -> Bool {
 }
 
 // Whether the allowance for rounding is the one for these samples.
-pub spec fn FirstMotion.has_blur_of(self, noise: [Motion], arrival: [Motion]) -> Bool {
-  identical(@blur, blur_of(noise, arrival))
+pub spec fn FirstMotion.has_blur_of(
+  self,
+  noise: [Motion],
+  arrival: [Motion],
+  unfiltered_size: F64,
+) -> Bool {
+  identical(@blur, blur_of(noise, arrival, unfiltered_size))
 }
 
 // Whether the noise level is the largest vertical motion in `noise`, measured from its mean. It may
@@ -79,21 +85,26 @@ pub spec fn FirstMotion.is_first_swing_of(self, arrival: [Motion], slack: Int) -
 }
 
 // `noise` ends just before the pick, and `arrival` starts at it. Returns none if there's too little
-// noise to measure.
+// noise to measure. If they're filtered, `unfiltered_size` is how large they were when rounded.
 //
 // A pick may be a little early, so the first `slack` samples count only if they beat the noise.
 // After those, the first swing counts however weak it is. Waiting for a strong one would mistake
 // the second swing of a weak arrival for its first.
-pub fn measure(noise: [Motion], arrival: [Motion], slack: Int) -> FirstMotion? {
+pub fn measure(
+  noise: [Motion],
+  arrival: [Motion],
+  slack: Int,
+  unfiltered_size: F64 = 0.0,
+) -> FirstMotion? {
   require not arrival.is_empty()
 
   claim (result is none) == (noise.size < 2)
-  claim if result is some(first) { first.has_blur_of(noise, arrival) }
+  claim if result is some(first) { first.has_blur_of(noise, arrival, unfiltered_size) }
   claim if result is some(first) { first.has_level_of(noise) }
   claim if result is some(first) { first.is_first_swing_of(arrival, slack) }
 
   if noise.size < min_noise_samples { return none }
-  (rest, blur) = (motion.mean(noise), blur_of(noise, arrival))
+  (rest, blur) = (motion.mean(noise), blur_of(noise, arrival, unfiltered_size))
   var noise_level = 0.0
   for sample in noise { noise_level = max(noise_level, (sample.up - rest.up).abs()) }
   if noise_level <= blur { noise_level = 0.0 }

@@ -12,6 +12,10 @@ pub data Reading { z: F64, h1: F64, h2: F64 }
 
 pub Reading is vector
 
+pub fn Reading.length(self) -> F64 { @z.hypot(@h1).hypot(@h2) }
+
+pub fn Reading.is_whole(self) -> Bool { [@z, @h1, @h2].all(value => value == value.round()) }
+
 pub data Record { rate: Rate, readings: List<Reading> }
 
 pub table Problem | message: Str {
