@@ -5,7 +5,7 @@ import ./first_motion { FirstMotion }
 import ./motion { Motion }
 import ./orientation { Orientation }
 import ./polarization { Polarization }
-import ./record { Rate, Record }
+import ./record { Rate, Reading, Record }
 import ./window { Window }
 
 pub type Seconds = F64 where it >= 0.0, "can't be negative"
@@ -42,6 +42,13 @@ fn sample_count(record: Record, length: Seconds) -> Size {
 // Returns that many periods of a corner in the same way, or 0 if there's no corner. Going by way of
 // seconds would round some exact halves down.
 fn period_count(record: Record, periods: F64, corner: F64?) -> Size {
+  claim match corner {
+    some(hertz) => if record.rate / hertz * periods >= 0.0 {
+      F64(result) == min((record.rate / hertz * periods).round(), F64(record.readings.size))
+    }
+    none => result == 0
+  }
+
   hertz = corner else return 0
   (record.rate / hertz * periods).round().to_int_clamped(0, record.readings.size)
 }
@@ -80,12 +87,31 @@ fn rotated(record: Record, settings: Settings, first: Int, end: Int) -> List<Mot
   record.readings[first..end].map(each => settings.orientation.to_ground(each))
 }
 
+// The filter once it's been fed each of these readings, in order.
+spec fn filter_after(history: [Reading], rate: Rate, settings: Settings) -> Filter {
+  latest = history.last() else return Filter(settings.corners, rate)
+  filter_after(history[..history.size - 1], rate, settings)
+    .fed(settings.orientation.to_ground(latest - history[0]))
+}
+
 // Returns the same samples, filtered. Each is measured from the record's first, so that the filter
 // can start at rest as if that one had held forever. This takes off any offset before it can add to
 // the rounding, and no result depends on an offset.
 fn filtered(record: Record, settings: Settings, first: Int, end: Int) -> List<Motion> {
+  require 0 <= first <= end
+
+  // Each comes from that reading and all the earlier ones, and from no later one.
+  claim result.size == end - first
+  claim every offset, sample in result {
+    history = record.readings[..first + offset + 1]
+    identical(sample, filter_after(history, record.rate, settings).output)
+  }
+
   var running = Filter(settings.corners, record.rate), kept = List<Motion>()
   for index, reading in record.readings[..end] {
+    invariant identical(running, filter_after(record.readings[..index], record.rate, settings))
+    invariant kept.size == max(index - first, 0)
+
     running = running.fed(settings.orientation.to_ground(reading - record.readings[0]))
     if index >= first { kept.push(running.output) }
   }
@@ -105,15 +131,24 @@ fn samples(record: Record, settings: Settings, first: Int, end: Int) -> List<Mot
 // A filter can take off nearly all of a reading, but not its rounding error. So this returns the
 // size of the largest number that was rounded on its way into the filter, or 0 if there's no
 // filter. Whole counts are read exactly, so their offset doesn't count.
-fn unfiltered_size(record: Record, settings: Settings, first: Int, end: Int) -> F64 {
-  if settings.corners.is_empty() { return 0.0 }
+fn unfiltered_size(readings: [Reading], origin: Reading, corners: Corners) -> F64 {
+  if corners.is_empty() { return 0.0 }
   var largest = 0.0
-  for reading in record.readings[first..end] {
-    largest = max(largest, (reading - record.readings[0]).length())
+  for reading in readings {
+    largest = max(largest, (reading - origin).length())
     if not reading.is_whole() { largest = max(largest, reading.length()) }
   }
 
   largest
+}
+
+// Measures the noise and the first motion. `path` is the window's samples.
+fn measure_onset(record: Record, settings: Settings, span: Window, path: [Motion]) -> FirstMotion? {
+  start = max(span.pick - sample_count(record, settings.noise), settling(record, settings.corners))
+  noise = samples(record, settings, start, span.pick)
+  readings = record.readings[start..span.last + 1]
+  size = unfiltered_size(readings, record.readings[0], settings.corners)
+  first_motion.measure(noise, path[span.pick - span.first..], slack(record, settings), size)
 }
 
 // Whether the pick is in the record and past the settling samples, with enough of the samples that
@@ -186,7 +221,8 @@ pub fn analyze(record: Record, settings: Settings) -> Analysis {
     pick = result.window.pick
     length = min(sample_count(record, settings.noise), pick - settling(record, settings.corners))
     arrival = result.path[pick - result.window.first..]
-    size = unfiltered_size(record, settings, pick - length, result.window.last + 1)
+    readings = record.readings[pick - length..result.window.last + 1]
+    size = unfiltered_size(readings, record.readings[0], settings.corners)
     first.has_blur_of(samples(record, settings, pick - length, pick), arrival, size)
   }
 
@@ -205,14 +241,10 @@ pub fn analyze(record: Record, settings: Settings) -> Analysis {
 
   settings.corners.check(record.rate)
   span = choose_window(record, settings)
-  noise_start =
-    max(span.pick - sample_count(record, settings.noise), settling(record, settings.corners))
-  noise = samples(record, settings, noise_start, span.pick)
   path = samples(record, settings, span.first, span.last + 1)
 
   line = polarization.estimate(path)
-  size = unfiltered_size(record, settings, noise_start, span.last + 1)
-  onset = first_motion.measure(noise, path[span.pick - span.first..], slack(record, settings), size)
+  onset = measure_onset(record, settings, span, path)
   Analysis {
     rate: record.rate,
     corners: settings.corners,
@@ -221,5 +253,58 @@ pub fn analyze(record: Record, settings: Settings) -> Analysis {
     polarization: line,
     first_motion: onset,
     direction: direction.resolve(line, onset),
+  }
+}
+
+proof fn same_samples(one: Record, other: Record, settings: Settings, first: Int, end: Int) {
+  require identical(one.rate, other.rate)
+  require 0 <= first <= end <= min(one.readings.size, other.readings.size)
+  require identical(one.readings[..end], other.readings[..end])
+
+  claim if samples(one, settings, first, end) returns a
+      and samples(other, settings, first, end) returns b {
+    identical(a, b)
+  }
+
+  prove every index in 0..end {
+    identical(one.readings[..index + 1], other.readings[..index + 1])
+  }
+}
+
+proof fn same_onset(one: Record, other: Record, settings: Settings, span: Window, path: [Motion]) {
+  require identical(one.rate, other.rate) and one.readings.size == other.readings.size
+  require settling(one, settings.corners) <= span.pick and span.last < one.readings.size
+  require identical(one.readings[..span.last + 1], other.readings[..span.last + 1])
+
+  claim if measure_onset(one, settings, span, path) returns a
+      and measure_onset(other, settings, span, path) returns b {
+    identical(a, b)
+  }
+
+  start = max(span.pick - sample_count(one, settings.noise), settling(one, settings.corners))
+  same_samples(one, other, settings, start, span.pick)
+  prove identical(one.readings[start..span.last + 1], other.readings[start..span.last + 1])
+  prove identical(one.readings[0], other.readings[0])
+}
+
+// No change to the samples that follow the window can change the answer, with or without a filter.
+pub proof fn never_looks_ahead(one: Record, other: Record, settings: Settings) {
+  require identical(one.rate, other.rate) and one.readings.size == other.readings.size
+
+  claim if analyze(one, settings) returns a and analyze(other, settings) returns b {
+    if identical(one.readings[..a.window.last + 1], other.readings[..a.window.last + 1]) {
+      identical(a, b)
+    }
+  }
+
+  if analyze(one, settings) returns a and analyze(other, settings) returns b {
+    end = a.window.last + 1
+    if identical(one.readings[..end], other.readings[..end]) {
+      prove a.window == b.window
+      same_samples(one, other, settings, a.window.first, end)
+      prove identical(a.path, b.path)
+      same_onset(one, other, settings, a.window, a.path)
+      prove identical(a.first_motion, b.first_motion)
+    }
   }
 }
