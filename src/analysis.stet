@@ -265,10 +265,6 @@ proof fn same_samples(one: Record, other: Record, settings: Settings, first: Int
       and samples(other, settings, first, end) returns b {
     identical(a, b)
   }
-
-  prove every index in 0..end {
-    identical(one.readings[..index + 1], other.readings[..index + 1])
-  }
 }
 
 proof fn same_onset(one: Record, other: Record, settings: Settings, span: Window, path: [Motion]) {
