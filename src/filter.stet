@@ -46,13 +46,23 @@ type Section {
   low_state: Motion = motion.still,
 }
 
+// Where a record goes flat, the ringing would end up circling among the very smallest floats. That
+// would pass for motion, and arithmetic on those is dozens of times slower.
+fn died_out(state: Motion) -> Motion {
+  Motion { up: flushed(state.up), north: flushed(state.north), east: flushed(state.east) }
+}
+
+fn flushed(value: F64) -> F64 {
+  if value.abs() < 1e-315 { 0.0 } else { value }
+}
+
 // Takes the next sample, and returns it filtered.
 fn Section.step(edit self, sample: Motion) -> Motion {
   scale = 1.0 / (1.0 + @gain * (@gain + @damping))
   band = @band_state * scale + (sample - @low_state) * (@gain * scale)
   low = @low_state + band * @gain
-  @band_state = band * 2.0 - @band_state
-  @low_state = low * 2.0 - @low_state
+  @band_state = died_out(band * 2.0 - @band_state)
+  @low_state = died_out(low * 2.0 - @low_state)
   match @pass {
     :high => sample - band * @damping - low
     :low => low

@@ -88,3 +88,11 @@ test "a corner is above 0 and below half the rate, and the high-pass one is the 
   )
   expect corners.check(40.0) fails :out_of_range
 }
+
+test "ringing dies out altogether once the ground is still" {
+  corner = each(0.1, 2.0, 25.0, 49.0)
+  corners = each(Corners { highpass: corner }, Corners { lowpass: corner })
+  var running = Filter(corners, 100.0).fed(Motion { up: 700.0, north: -300.0, east: 1.0 })
+  for _ in 0..1_000_000 { running = running.fed(motion.still) }
+  expect running == Filter(corners, 100.0)
+}
