@@ -55,4 +55,5 @@ None.
   Otherwise the command exits with 2, ahead of any refusal of the pick or the window.
 - The first 3 seconds divided by the lowest corner are settling samples. The window is clipped there,
   and a pick on one is refused.
+- Ringing that has fallen below 1e-315 counts as none.
 - A filtered report ends with a line that gives the corners, and the plots show the same line.

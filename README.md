@@ -30,13 +30,49 @@ You get them too, with the first of these reasons that applies, if:
 Each angle is rounded to a tenth of a degree first, and one that equals its limit still chooses. The
 plots give the same reason as the report.
 
+## Filtering
+
+Ocean microseism or drift can be larger than the P wave. `--highpass HZ` takes out what's below its
+corner, `--lowpass HZ` takes out what's above, and together they pass a band. This earthquake is at
+60°, but with no filter the command follows the microseism and chooses 316.6°:
+
+    tmp/main examples/microseism.txt --pick 4 --tilt 12 --azimuth 140 --highpass 2
+
+That prints the following, and the plots show its last line too:
+
+    back azimuth: 601 tenths of a degree (60.1°)
+    incidence: 298 tenths of a degree (29.8°)
+    first motion: up 74.77 at 4.025 s
+    noise level: 4.259
+    rectilinearity: 0.999
+    window: 3.95 s to 4.5 s, 23 samples
+    filter: high-pass 2 Hz
+
+Each is a four-pole Butterworth filter, with a gain of 1/√2 at its corner. It runs once, forward in
+time, so the arrival isn't smeared into the noise. The line of motion, the noise, the first motion and
+the plots all come from the filtered samples. A corner has to be above 0 and below half the record's
+rate, and the high-pass corner below the low-pass one.
+
+**How much record you need.** A filter rings when it starts, and takes 3 seconds divided by the lowest
+corner to settle. The window and the noise are clipped to what comes after that, and an earlier pick is
+refused. So before the pick, allow the settling time plus `--noise`, or plus `--before` if that's
+longer. With the defaults that's 5 s for `--highpass 1`, and 32 s for `--highpass 0.1`. With fewer than
+two settled samples before the pick, neither candidate is chosen.
+
+**Slack.** A low-pass makes the arrival rise slowly, so half a period of its corner is added to
+`--pick-slack`. At 50 samples a second, `--lowpass 5` turns the default of 2 into 7.
+
 ## Limits
 
 - The wave is taken to come from below. One from above gets the opposite back azimuth.
-- Drift can pass for a first motion, even in a record with no earthquake. Nothing is filtered, so take
-  out any drift beforehand.
-- The slack (`--pick-slack`) can skip a weak first swing of a sample or two. The second swing is then
-  taken for the first motion.
+- Drift can pass for a first motion, even in a record with no earthquake. `--highpass` takes out a
+  steady drift, but only weakens motion that's a little below its corner. `--lowpass` alone
+  leaves it in.
+- A filter shrinks and delays the first motion. So the printed size isn't the ground's, and the times
+  aren't corrected for the delay. A low `--lowpass` needs a longer `--after`, or the window may end
+  before the first swing's top.
+- The slack (`--pick-slack`) can skip a weak first swing of a sample or two, or a longer one with
+  `--lowpass`. The second swing is then taken for the first motion.
 - The checks on the 45° angle and on the scatter make a wrong bearing rare, but can't rule it out. An S
   wave can still drag the line, so set `--after` to end the window before it. The checks also hold back
   some right answers for weak, steep waves.
@@ -64,27 +100,34 @@ the file `-` to read standard input.
 | `--min-samples N` | the fewest samples that the clipped window may hold | 10 |
 | `--noise SECONDS` | how long before the pick to measure the noise | 2 |
 | `--pick-slack N` | how many samples early the pick may be | 2 |
+| `--highpass HZ`, `--lowpass HZ` | the corners of the filter | no filter |
 | `--plot FILE` | where to write the plots | particle-motion.svg |
 
 The plots replace an ordinary file only if it's empty or its first four bytes are `<svg`, as in the
 command's own plots. Any other is left as it was, whatever its name, and no report is printed.
 
-It exits with 0 for an answer or two candidates, 1 if it refuses the window or its motion, 2 for a
-bad option or record, or if the plots would overwrite a file that they mustn't, and 3 if it can't
-write its output. A refused record or window is reported ahead of a file that doesn't start with `<svg`.
+It exits with 0 for an answer or two candidates, 1 if it refuses the pick, the window or its motion, 2
+for a bad option, corner or record, or if the plots would overwrite a file that they mustn't, and 3 if
+it can't write its output. A bad corner is reported ahead of a refused pick or window, and a refused
+record or window ahead of a file that doesn't start with `<svg`.
 
 ## What's proved and what's tested
 
 Proved, of any run that doesn't panic:
 - The window lies inside the record, starts before it ends and holds at least the minimum. It has just
-  the samples asked for that the record has, with each time taken to the nearest sample. Any such
-  window is accepted, though its motion may still be refused.
-- The line of motion is worked out from all of the window's samples, rotated, and from no others. The
-  rotation, the covariance and its axis are only tested.
-- The noise level is the largest vertical motion in the `--noise` seconds just before the pick, from
-  their mean. The first motion is the top of the first swing from the pick to the window's end, allowing
-  for `--pick-slack`. Both allow for rounding. Working out the mean and that allowance, and taking a
-  height that's within it to be zero or the noise level, are only tested.
+  the samples asked for that the record has after any settling ones, with each time taken to the nearest
+  sample. Any such window is accepted if the corners are, though its motion may still be refused.
+- The corners are refused just when they break the rule above, whatever the pick and the window.
+- No settling sample is in the window or the noise. That the settling time is 3 seconds divided by the
+  lowest corner is only tested.
+- A filtered sample comes from that sample and the earlier ones alone. Changing the values after the
+  window can't turn one answer into another. That the filter is a Butterworth is only tested.
+- The line of motion is worked out from all of the window's samples, rotated and filtered, and from no
+  others. The rotation, the covariance and its axis are only tested.
+- The noise level is the largest vertical motion in the `--noise` seconds just before the pick, less any
+  settling samples, from their mean. The first motion is the top of the first swing from the pick to the
+  window's end, allowing for the slack. Both allow for rounding. Working out the slack, the mean and that
+  allowance, and taking a height that's within it to be zero or the noise level, are only tested.
 - No back azimuth is chosen if the first motion is smaller than the noise, or if there are under two
   samples of noise. Two candidates are always exactly half a turn apart, and the reason for them follows
   from the first motion, the noise and the line of motion.
@@ -104,7 +147,7 @@ Proved, of any run that doesn't panic:
 Checked at run time, by their types: a back azimuth is from 0 to 3,599, and an incidence from 0 to 900.
 
 Only tested: all that the plots show, that the answer points at the earthquake however the sensor lies,
-and that the exit code says how the run ended. The tests locate synthetic earthquakes from generated
-directions, sensor orientations, noise and S waves, compare the analysis with an exact model, read the
-plotted paths back, and run a whole day at 100 samples a second. No record of a real earthquake has been
-tried.
+that an offset doesn't change it, and that the exit code says how the run ended. The tests locate
+synthetic earthquakes from generated directions, sensor orientations, noise and S waves, compare the
+analysis with an exact model and the filter with its textbook equations, read the plotted paths back, and
+run a whole day at 100 samples a second. No record of a real earthquake has been tried.

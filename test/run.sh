@@ -35,6 +35,20 @@ expect_exit 0 "$PROGRAM" quake.txt --pick 2 $sensor
 diff expected out
 expect_text particle-motion.svg 'Back azimuth 57.4°, incidence 32.0°'
 
+# Its example of a filter.
+cat > expected_filtered <<'END'
+back azimuth: 601 tenths of a degree (60.1°)
+incidence: 298 tenths of a degree (29.8°)
+first motion: up 74.77 at 4.025 s
+noise level: 4.259
+rectilinearity: 0.999
+window: 3.95 s to 4.5 s, 23 samples
+filter: high-pass 2 Hz
+END
+expect_exit 0 "$PROGRAM" "$project/examples/microseism.txt" --pick 4 $sensor --highpass 2
+diff expected_filtered out
+expect_text particle-motion.svg '>filter: high-pass 2 Hz<'
+
 # Standard input may be a file or a pipe.
 expect_exit 0 "$PROGRAM" - --pick 2 $sensor < quake.txt
 diff expected out
@@ -83,4 +97,9 @@ expect_exit 0 "$PROGRAM" day.txt --pick 2 $sensor
 diff expected out
 expect_exit 0 "$PROGRAM" day.txt --pick 2 $sensor --before 1e9 --after 1e9
 expect_text out 'window: 0 s to 86399.99 s, 8640000 samples'
+expect_text particle-motion.svg '</svg>'
+
+# And with all of it filtered.
+expect_exit 0 "$PROGRAM" day.txt --pick 2 $sensor --before 1e9 --after 1e9 --highpass 2 --lowpass 10
+expect_text out 'window: 1.5 s to 86399.99 s, 8639850 samples'
 expect_text particle-motion.svg '</svg>'
