@@ -1,7 +1,11 @@
 # Notes
 
 ## Open questions about the spec
-None.
+- May `--rotated` replace a file that the command didn't save? The ticket only names the last run's.
+  For now any other is kept, as it is from the plots (rule 13).
+- What if the rotated record wouldn't read back to the same answer? It takes a value over 1e300, or a
+  filter and motion that's lost in the rounding of a far larger offset. For now rule 12 wins over
+  saving: the command writes nothing, says why, and exits with 3.
 
 ## Rules that must always hold
 1. The back azimuth points at the earthquake, and never away from it, whether the ground first moves
@@ -21,6 +25,11 @@ None.
 9. No settling sample is ever in the window or the noise.
 10. With a filter too, I get the answer that an upright sensor would give, and a constant offset on
     any component doesn't change it.
+11. The file that `--rotated` saves has every sample of my record, once, and in order.
+12. Read back with `--tilt 0 --azimuth 0` and the same pick, window and filter, it gives the answer that
+    my record gave.
+13. It never overwrites my record, the plots, or any file that holds anything but a rotated record,
+    and a refused record, pick or window saves none.
 
 ## Other rules
 - The pick and each length of time go to the nearest sample, and the window includes both its ends.
@@ -57,3 +66,10 @@ None.
   and a pick on one is refused.
 - Ringing that has fallen below 1e-315 counts as none.
 - A filtered report ends with a line that gives the corners, and the plots show the same line.
+- `--rotated` saves the whole record, with its offset and unfiltered, and changes neither the report nor
+  the plots. Each number has the fewest digits that read back exactly.
+- The answer in rule 12 is the back azimuth, or the candidates and their reason, and the incidence. With
+  a filter, the report's other numbers may differ by rounding.
+- A rotated record is a file whose first line is exactly `# Rotated to vertical, north and east.`
+- If a rotated record is piped in, a file with the same rate and samples is taken to be that record.
+- The rotated record is saved before the plots. If it can't be, the plots aren't written either.
