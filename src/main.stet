@@ -10,6 +10,7 @@ import ./orientation { Heading, Orientation, Tilt }
 import ./plot
 import ./record { Record }
 import ./report
+import ./rotated_file
 
 type MinSamples = Int where it >= 1, "has to be at least 1"
 type Slack = Int where it >= 0, "can't be negative"
@@ -26,19 +27,20 @@ Corner is Shown, FromText {
 
 // Finds where an earthquake's P wave came from, in one borehole station's record.
 data Options {
-  record: cli.FileOrDash,        // the sample file, or - for standard input
-  pick: F64,                     // when the P wave arrives, counted from the first sample
-  tilt: Tilt,                    // how far the sensor's Z is from straight up
-  azimuth: Heading,              // where its H1 points, clockwise from north
-  tilt_toward: Heading?,         // where its top leans, if not toward the azimuth
-  plot: cli.File?,               // where to write the plots, if not to particle-motion.svg
-  before: Seconds = 0.05,        // how long before the pick the window starts
-  after: Seconds = 0.5,          // how long after the pick it ends
+  record: cli.FileOrDash,  // the sample file, or - for standard input
+  pick: F64,  // when the P wave arrives, counted from the first sample
+  tilt: Tilt,  // how far the sensor's Z is from straight up
+  azimuth: Heading,  // where its H1 points, clockwise from north
+  tilt_toward: Heading?,  // where its top leans, if not toward the azimuth
+  plot: cli.File?,  // where to write the plots, if not to particle-motion.svg
+  rotated: cli.File?,  // also save the whole record there, as up, north and east, unfiltered
+  before: Seconds = 0.05,  // how long before the pick the window starts
+  after: Seconds = 0.5,  // how long after the pick it ends
   min_samples: MinSamples = 10,  // refuse a window with fewer samples
-  noise: Seconds = 2.0,          // how long before the pick to measure the noise
-  pick_slack: Slack = 2,         // how many samples early the pick may be
-  highpass: Corner?,             // filter out what's below this frequency
-  lowpass: Corner?,              // filter out what's above this frequency
+  noise: Seconds = 2.0,  // how long before the pick to measure the noise
+  pick_slack: Slack = 2,  // how many samples early the pick may be
+  highpass: Corner?,  // filter out what's below this frequency
+  lowpass: Corner?,  // filter out what's above this frequency
 }
 
 Options is cli.Cli {
@@ -48,6 +50,7 @@ Options is cli.Cli {
   azimuth as "--azimuth DEGREES",
   tilt_toward as "--tilt-toward DEGREES",
   plot as "--plot FILE",
+  rotated as "--rotated FILE",
   before as "--before SECONDS",
   after as "--after SECONDS",
   noise as "--noise SECONDS",
@@ -88,17 +91,17 @@ fn read_record(input: cli.FileOrDash, redirected: io.File?) -> Record {
   parser.finish()
 }
 
-fn would_overwrite(plot_path: Path, input: cli.FileOrDash, redirected: io.File?) -> Bool {
-  if input.path() is some(record_path) { return io.is_same_file(record_path, plot_path) }
+fn would_overwrite(output: Path, input: cli.FileOrDash, redirected: io.File?) -> Bool {
+  if input.path() is some(record_path) { return io.is_same_file(record_path, output) }
   file = redirected else return false
-  io.stat(plot_path) is some(existing) and existing.is_same_file(file.stat())
+  io.stat(output) is some(existing) and existing.is_same_file(file.stat())
 }
 
 const svg_start = "<svg"
 
 // A pipe doesn't say which file it was filled from, as in `gunzip -c r.gz | backazimuth -`. So any
-// file may be the record, unless it's empty or starts as the plots do.
-fn must_keep(path: Path) -> Bool {
+// file may be the record, unless it's empty or has the `start` of the output that would replace it.
+fn must_keep(path: Path, start: Str) -> Bool {
   // The answer for an ordinary file follows from what it holds, and nothing else has to be kept.
   claim never uses files except [files.read]
   claim every contents: List<u8> {
@@ -107,25 +110,36 @@ fn must_keep(path: Path) -> Bool {
         checked == path
           and result
             == (found?.kind == :file
-              and not (contents.is_empty() or "<svg".bytes.is_prefix_of(contents)))
+              and not (contents.is_empty() or start.bytes.is_prefix_of(contents)))
       }
     }
   }
 
   if io.stat(path)?.kind != :file { return false }  // Reading a pipe or a terminal would wait.
   var reader = io.reader(path)
-  reader.fill(svg_start.size) > 0 and not reader.buffered().starts_with(svg_start)
+  reader.fill(start.size) > 0 and not reader.buffered().starts_with(start)
+}
+
+// Refuses to put the rotated record in place of anything but an earlier one.
+fn check_rotated_path(path: Path, input: cli.FileOrDash, redirected: io.File?) {
+  if would_overwrite(path, input, redirected) {
+    fail Failure.bad_input("--rotated would overwrite the record")
+  }
+
+  if must_keep(path, "{rotated_file.comment}\n") {
+    fail Failure.bad_input("--rotated would overwrite a file that isn't a rotated record")
+  }
 }
 
 fn run(options: Options) {
   // Plots are saved only for a record that wasn't refused, and never over a file that may be it.
   claim before io.save(_, _) { analysis.analyze returned _ }
-  claim before io.save(saved, _) { would_overwrite(plot_path: saved) returned false }
+  claim before io.save(saved, _) { would_overwrite(output: saved) returned false }
 
   // Nor over any file that must be kept. One may be saved while the input is awaited, so it's
   // looked for last.
   claim before io.save(saved, _) {
-    after analysis.analyze(_, _) returned _ { must_keep(saved) returned false }
+    after analysis.analyze(_, _) returned _ { must_keep(saved, "<svg") returned false }
   }
 
   // What's analyzed is the record that was read, with the options that were given.
@@ -159,9 +173,19 @@ fn run(options: Options) {
 
   figure = plot.svg(found)
 
-  is_kept = must_keep(plot_path) catch e { fail Failure.write_failed("{e}") }
+  is_kept = must_keep(plot_path, svg_start) catch e { fail Failure.write_failed("{e}") }
   if is_kept {
     fail Failure.bad_input("the plots would overwrite a file that doesn't start with {svg_start}")
+  }
+
+  if options.rotated is some(file) {
+    {
+      check_rotated_path(file.path(), options.record, redirected)
+      rotated = rotated_file.rotate(samples, options.settings().orientation)
+      io.save_with(file.path(), add => rotated_file.write(rotated, add))
+    } catch io.Error(e) {
+      fail Failure.write_failed("{e}")
+    }
   }
 
   io.save(plot_path, figure) catch e { fail Failure.write_failed("{e}") }
@@ -176,10 +200,12 @@ fn report_error(exit_code: u8, message: Str) -> u8 {
 }
 
 fn main() -> u8 {
-  // The one save in `run` is the only change to any file.
-  claim never uses files except [files.read, io.save]
+  // The two saves in `run`, of the plots and the rotated record, are the only changes to any file.
+  claim never uses files except [files.read, io.save, io.save_with]
   claim never uses io.save except [run]
+  claim never uses io.save_with except [run]
   claim io.save.calls.size <= 1
+  claim io.save_with.calls.size <= 1
 
   options = cli.read<Options>("backazimuth") catch e { return cli.report(e) }
   run(options) catch failure {

@@ -701,3 +701,176 @@ test "the plots show the report's line on the filter, if it has one" with scenar
     expect read_file("particle-motion.svg") is some(svg) and not svg.contains("filter")
   })
 }
+
+const rotated_comment = "# Rotated to vertical, north and east.\n"
+
+// Runs the command on the owner's record in meters, which has a comment of its own.
+fn run_in_meters(options: Str) -> CommandResult {
+  write_file(
+    "r.txt",
+    "# Borehole 2, in meters a second.\n{records.in_meters.replace(", ", "\n")}\n",
+  )
+  run_command("r.txt --pick 1.008 --tilt 18 --tilt-toward 200 {options}")
+}
+
+test "the rotated record reads back to the same report, and the next run replaces it"
+    with scenarios {
+  first = """
+    back azimuth: 1871 tenths of a degree (187.1°)
+    incidence: 349 tenths of a degree (34.9°)
+    first motion: down 2.057e-07 at 1.04 s
+    noise level: 6.928e-09
+    rectilinearity: 0.999
+    window: 0.96 s to 1.504 s, 35 samples
+
+    """
+  second = """
+    back azimuth: 2122 tenths of a degree (212.2°)
+    incidence: 349 tenths of a degree (34.9°)
+    first motion: down 2.063e-07 at 1.04 s
+    noise level: 7.313e-09
+    rectilinearity: 0.999
+    window: 0.96 s to 1.504 s, 35 samples
+
+    """
+  with_tool(() => {
+    for (azimuth, stdout) in [(57, first), (75, second)] {
+      expect run_in_meters("--azimuth {azimuth} --rotated zne.txt") == CommandResult { stdout }
+      expect run_upright("zne.txt --pick 1.008") == CommandResult { stdout }
+      expect read_file("zne.txt") is some(saved)
+        and saved.starts_with("{rotated_comment}rate 62.5\n")
+        and saved.count("\n") == 2 + 110
+        and saved.count("#") == 1
+    }
+  })
+}
+
+test "the rotated record isn't filtered, so other corners can be tried on it" with scenarios {
+  stdout = """
+    back azimuth: not chosen, because the first motion is smaller than the noise
+    candidate: 598 tenths of a degree (59.8°)
+    candidate: 2398 tenths of a degree (239.8°)
+    incidence: 300 tenths of a degree (30.0°)
+    first motion: down 2.784 at 3.85 s
+    noise level: 4.593
+    rectilinearity: 0.999
+    window: 3.75 s to 4.3 s, 23 samples
+    filter: high-pass 2 Hz
+
+    """
+  with_tool(() => {
+    expect run_microseism("--pick 3.8 --highpass 2 --rotated ground.txt")
+      == CommandResult { stdout }
+    expect run_upright("ground.txt --pick 4") == run_microseism("--pick 4")
+    expect run_upright("ground.txt --pick 3.8 --highpass 2") == CommandResult { stdout }
+  })
+}
+
+test "the rotated record keeps its offset, its settling samples and all outside the window"
+    with scenarios {
+  options = each("", "--highpass 2", "--lowpass 6")
+  samples = records.microseism.lines().filter(line => not line.starts_with("#"))
+  with_tool(() => {
+    outcome = run_command("- --pick 4 {upright} {options} --rotated z", input: records.microseism)
+    expect outcome.exit_code == 0 and read_file("z") == "{rotated_comment}{samples.join("\n")}\n"
+  })
+}
+
+test "--rotated changes neither the report nor the plots, and reads back, however the sensor lies" (
+  azimuth: Bearing,
+  tilt: Lean,
+  seed: u64,
+  offset: i16,
+) with scenarios {
+  quake = Quake {
+    noise: 2.0,
+    seed,
+    offset: F64(offset),
+    azimuth: F64(azimuth) / 10.0,
+    tilt: F64(tilt),
+  }
+
+  request = "--pick 2 {each("", "--highpass 2 --lowpass 8")}"
+  command = "r.txt {request} --tilt {tilt} --azimuth {quake.azimuth}"
+  with_tool(() => {
+    write_file("r.txt", quake.file())
+    plain = run_command("{command} --plot plain.svg")
+    expect plain.exit_code == 0 and run_command("{command} --rotated z") == plain
+    expect read_file("particle-motion.svg") == read_file("plain.svg")
+    expect run_upright("z {request}") == plain
+  })
+}
+
+test "a rotated record that can't be saved exits with 3, with no report or plots" with scenarios {
+  (name, reason) =
+    each(("missing/zne.txt", "no such file or folder"), ("in/z", "it isn't a folder"))
+  with_tool(() => {
+    expect run_in_meters("--azimuth 75 --rotated {name}") == failure(3, "\"{name}\": {reason}")
+    expect read_file("particle-motion.svg") is none
+  })
+}
+
+test "a refused run leaves the last rotated record" with scenarios {
+  older = "{rotated_comment}rate 1\n1 2 3\n"
+  with_tool(() => {
+    write_file("z", older)
+    expect run_upright("in --pick 9 --rotated z").exit_code == 1
+    expect run_upright("in --pick 2 --lowpass 50 --rotated z").exit_code == 2
+    expect run_upright("in --pick 2 --plot weak --rotated z") == failure(2, not_a_picture)
+    expect read_file("z") == older
+  })
+}
+
+const is_the_record = "--rotated would overwrite the record"
+const not_rotated = "--rotated would overwrite a file that isn't a rotated record"
+
+test "--rotated doesn't overwrite the record, even one that it saved" with scenarios {
+  contents = "{each("", rotated_comment)}{Quake {}.file()}"
+  with_tool(() => {
+    write_file("r.txt", contents)
+    expect run_command("r.txt --pick 2 --tilt 5 --azimuth 9 --rotated ./r.txt")
+      == failure(2, is_the_record)
+    expect read_file("r.txt") == contents and read_file("particle-motion.svg") is none
+  })
+}
+
+test "--rotated replaces a file only if it's empty or its first line is the comment"
+    with scenarios {
+  (older, is_replaced) = each(
+    ("", true),
+    (rotated_comment, true),
+    (weak_onset, false),
+    ("<svg/>", false),
+    ("\n{rotated_comment}", false),
+    ("# Rotated by hand.\n", false),
+    ("# Rotated to vertical, north and east. By hand.\n", false),
+  )
+  with_tool(() => {
+    write_file("z", older)
+    options = "--pick 2 --after 3 --min-samples 4 {upright}"
+    outcome = run_command("- {options} --rotated z", input: weak_onset)
+    if is_replaced {
+      expect outcome.exit_code == 0 and read_file("z") == "{rotated_comment}{weak_onset}\n"
+    } else {
+      expect outcome == failure(2, not_rotated) and read_file("z") == older
+      expect read_file("particle-motion.svg") is none
+    }
+  })
+}
+
+test "whatever fails, the rotated record is the old one or the new one" with scenarios {
+  with_tool(() => {
+    write_file("z", "{rotated_comment}rate 1\n1 2 3\n")
+    check_all_or_nothing(
+      "weak --pick 2 --after 3 --min-samples 4 {upright} --rotated z",
+      ignored_files: ["particle-motion.svg"],
+    )
+  })
+}
+
+test "two runs at once leave the rotated record of one or the other" with scenarios {
+  command = "weak --pick 2 --after 3 --min-samples 4 --tilt 0 --rotated z"
+  with_tool(() => {
+    check_concurrent("{command} --azimuth 0 --plot a.svg", "{command} --azimuth 90 --plot b.svg")
+  })
+}

@@ -1,4 +1,4 @@
-// The owner's records, each of which needs a filter.
+// The owner's records.
 
 // A P wave at 4 s, under a much larger microseism.
 pub const microseism: Str = embed "../examples/microseism.txt"
@@ -64,4 +64,64 @@ pub const weak_wave = """
   116 191 -53, 115 195 -61, 115 191 -59, 125 186 -58, 122 198 -60, 120 198 -57, 128 196 -57
   117 196 -53, 119 190 -53, 122 195 -49, 120 195 -48, 126 195 -47, 123 196 -51, 124 195 -55
   132 189 -47, 138 188 -48, 140 197 -46
+  """
+
+// A P wave at 1.008 s, in meters a second and with an offset. Commas stand for line breaks.
+pub const in_meters = """
+  rate 62.5
+  3999999e-9 -2499998e-9 1200000e-9, 3999999e-9 -2500007e-9 1200000e-9
+  4000001e-9 -2500006e-9 1200005e-9, 4000005e-9 -2499999e-9 1200006e-9
+  4000001e-9 -2499999e-9 1200001e-9, 4000001e-9 -2500000e-9 1199996e-9
+  3999999e-9 -2500004e-9 1200001e-9, 4000000e-9 -2499998e-9 1200003e-9
+  3999996e-9 -2500004e-9 1200004e-9, 3999993e-9 -2500007e-9 1199994e-9
+  3999999e-9 -2499996e-9 1200003e-9, 3999994e-9 -2500002e-9 1199998e-9
+  4000000e-9 -2499999e-9 1200003e-9, 3999997e-9 -2500000e-9 1200001e-9
+  4000007e-9 -2499996e-9 1200007e-9, 4000003e-9 -2499999e-9 1200001e-9
+  3999997e-9 -2499998e-9 1199996e-9, 4000000e-9 -2500001e-9 1200001e-9
+  4000000e-9 -2499995e-9 1200004e-9, 3999998e-9 -2500004e-9 1200011e-9
+  3999999e-9 -2500000e-9 1199999e-9, 3999999e-9 -2499997e-9 1200000e-9
+  3999998e-9 -2499995e-9 1200003e-9, 4000002e-9 -2499994e-9 1200004e-9
+  4000003e-9 -2500003e-9 1200000e-9, 4000002e-9 -2500003e-9 1200001e-9
+  3999996e-9 -2499998e-9 1200003e-9, 4000000e-9 -2499999e-9 1200005e-9
+  3999999e-9 -2499996e-9 1199999e-9, 4000000e-9 -2500000e-9 1200000e-9
+  3999996e-9 -2499996e-9 1200000e-9, 4000001e-9 -2500001e-9 1200000e-9
+  3999999e-9 -2500002e-9 1200003e-9, 3999998e-9 -2500005e-9 1200001e-9
+  4000001e-9 -2500003e-9 1199999e-9, 3999993e-9 -2499998e-9 1200003e-9
+  3999999e-9 -2500002e-9 1200001e-9, 4000002e-9 -2499997e-9 1200003e-9
+  3999998e-9 -2499999e-9 1199998e-9, 4000001e-9 -2500003e-9 1200004e-9
+  3999999e-9 -2499999e-9 1199999e-9, 3999997e-9 -2499997e-9 1200000e-9
+  4000000e-9 -2500002e-9 1200001e-9, 4000002e-9 -2500002e-9 1199997e-9
+  4000002e-9 -2500002e-9 1200000e-9, 4000003e-9 -2500001e-9 1199996e-9
+  4000000e-9 -2500001e-9 1199998e-9, 4000000e-9 -2500005e-9 1199997e-9
+  4000000e-9 -2499998e-9 1199998e-9, 3999996e-9 -2500003e-9 1199999e-9
+  4000001e-9 -2499999e-9 1199998e-9, 3999998e-9 -2499998e-9 1200003e-9
+  3999997e-9 -2499999e-9 1200000e-9, 3999997e-9 -2499998e-9 1199994e-9
+  4000009e-9 -2500007e-9 1200002e-9, 4000002e-9 -2500000e-9 1199997e-9
+  4000002e-9 -2500003e-9 1200005e-9, 3999997e-9 -2499998e-9 1200002e-9
+  4000000e-9 -2500002e-9 1199998e-9, 3999999e-9 -2500001e-9 1200000e-9
+  4000004e-9 -2499995e-9 1200003e-9, 3999997e-9 -2500002e-9 1199997e-9
+  4000004e-9 -2499998e-9 1199999e-9, 3999959e-9 -2500043e-9 1200042e-9
+  3999879e-9 -2500106e-9 1200107e-9, 3999846e-9 -2500132e-9 1200146e-9
+  3999847e-9 -2500136e-9 1200141e-9, 3999893e-9 -2500102e-9 1200109e-9
+  3999951e-9 -2500039e-9 1200044e-9, 4000014e-9 -2499986e-9 1199985e-9
+  4000069e-9 -2499935e-9 1199938e-9, 4000105e-9 -2499902e-9 1199902e-9
+  4000106e-9 -2499901e-9 1199895e-9, 4000087e-9 -2499920e-9 1199915e-9
+  4000047e-9 -2499951e-9 1199956e-9, 3999998e-9 -2499998e-9 1199998e-9
+  3999956e-9 -2500041e-9 1200038e-9, 3999933e-9 -2500066e-9 1200068e-9
+  3999921e-9 -2500069e-9 1200074e-9, 3999935e-9 -2500064e-9 1200064e-9
+  3999960e-9 -2500040e-9 1200038e-9, 3999994e-9 -2500010e-9 1200006e-9
+  4000026e-9 -2499982e-9 1199980e-9, 4000049e-9 -2499958e-9 1199959e-9
+  4000052e-9 -2499951e-9 1199944e-9, 4000054e-9 -2499955e-9 1199954e-9
+  4000038e-9 -2499972e-9 1199963e-9, 4000014e-9 -2499989e-9 1199985e-9
+  3999993e-9 -2500011e-9 1200013e-9, 3999971e-9 -2500022e-9 1200025e-9
+  3999958e-9 -2500037e-9 1200044e-9, 3999957e-9 -2500040e-9 1200038e-9
+  3999973e-9 -2500024e-9 1200025e-9, 3999987e-9 -2500013e-9 1200012e-9
+  4000005e-9 -2499994e-9 1199995e-9, 4000016e-9 -2499981e-9 1199977e-9
+  4000031e-9 -2499976e-9 1199968e-9, 4000023e-9 -2499975e-9 1199970e-9
+  4000024e-9 -2499979e-9 1199979e-9, 4000009e-9 -2499991e-9 1199989e-9
+  4000002e-9 -2499999e-9 1200007e-9, 3999991e-9 -2500013e-9 1200015e-9
+  3999981e-9 -2500016e-9 1200016e-9, 3999983e-9 -2500021e-9 1200018e-9
+  3999980e-9 -2500018e-9 1200015e-9, 3999990e-9 -2500007e-9 1200008e-9
+  4000001e-9 -2500002e-9 1200002e-9, 4000006e-9 -2500000e-9 1199995e-9
+  4000012e-9 -2499994e-9 1199990e-9, 4000015e-9 -2499987e-9 1199984e-9
   """
