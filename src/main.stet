@@ -120,10 +120,27 @@ fn must_keep(path: Path, start: Str) -> Bool {
   reader.fill(start.size) > 0 and not reader.buffered().starts_with(start)
 }
 
+// Refuses to put the plots in place of anything but a picture.
+fn check_plot_path(path: Path) {
+  is_kept = must_keep(path, svg_start) catch e { fail Failure.write_failed("{e}") }
+  if is_kept {
+    fail Failure.bad_input("the plots would overwrite a file that doesn't start with {svg_start}")
+  }
+}
+
+// Whether two outputs would be saved as one file, which needn't exist yet. They can share a device.
+fn would_collide(one: Path, other: Path) -> Bool {
+  io.is_within(one, other) and io.is_within(other, one) and io.stat(one)?.kind is none | :file
+}
+
 // Refuses to put the rotated record in place of anything but an earlier one.
-fn check_rotated_path(path: Path, input: cli.FileOrDash, redirected: io.File?) {
+fn check_rotated_path(path: Path, plot_path: Path, input: cli.FileOrDash, redirected: io.File?) {
   if would_overwrite(path, input, redirected) {
     fail Failure.bad_input("--rotated would overwrite the record")
+  }
+
+  if would_collide(path, plot_path) {
+    fail Failure.bad_input("the plots would overwrite the file that --rotated saves")
   }
 
   if must_keep(path, "{rotated_file.comment}\n") {
@@ -173,19 +190,18 @@ fn run(options: Options) {
 
   figure = plot.svg(found)
 
-  is_kept = must_keep(plot_path, svg_start) catch e { fail Failure.write_failed("{e}") }
-  if is_kept {
-    fail Failure.bad_input("the plots would overwrite a file that doesn't start with {svg_start}")
-  }
-
+  check_plot_path(plot_path)
   if options.rotated is some(file) {
     {
-      check_rotated_path(file.path(), options.record, redirected)
+      check_rotated_path(file.path(), plot_path, options.record, redirected)
       rotated = rotated_file.rotate(samples, options.settings().orientation)
       io.save_with(file.path(), add => rotated_file.write(rotated, add))
     } catch io.Error(e) {
       fail Failure.write_failed("{e}")
     }
+
+    // That may have taken seconds, and a link that led nowhere may now lead to what was saved.
+    check_plot_path(plot_path)
   }
 
   io.save(plot_path, figure) catch e { fail Failure.write_failed("{e}") }

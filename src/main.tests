@@ -874,3 +874,16 @@ test "two runs at once leave the rotated record of one or the other" with scenar
     check_concurrent("{command} --azimuth 0 --plot a.svg", "{command} --azimuth 90 --plot b.svg")
   })
 }
+
+test "the plots and the rotated record can't be one file, whether or not it's there yet"
+    with scenarios {
+  (name, options) =
+    each(("particle-motion.svg", "--rotated particle-motion.svg"), ("z", "--rotated z --plot ./z"))
+  older: Str? = each(none, "", "<svg/>")
+  with_tool(() => {
+    if older is some(contents) { write_file(name, contents) }
+    expect run_upright("in --pick 2 {options}")
+      == failure(2, "the plots would overwrite the file that --rotated saves")
+    expect read_file(name) == older
+  })
+}

@@ -3,23 +3,8 @@
 # in an empty folder.
 set -eu
 project=$(dirname "$0")/..
+. "$project/test/expect.sh"
 sensor='--tilt 12 --azimuth 140'
-
-# Runs a command, saves what it prints in the files out and err, and checks its exit code.
-expect_exit() {
-  expected_code=$1
-  shift
-  code=0
-  "$@" > out 2> err || code=$?
-  if [ "$code" != "$expected_code" ]; then
-    echo "$*: expected exit code $expected_code, but got $code: $(cat err)"
-    exit 1
-  fi
-}
-
-expect_text() {
-  grep -qF -- "$2" "$1" || { echo "expected '$2' in $1, but got: $(head -c 999 "$1")"; exit 1; }
-}
 
 # The README's example.
 cp "$project/examples/quake.txt" quake.txt

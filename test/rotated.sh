@@ -1,0 +1,30 @@
+#!/bin/sh
+# Tests the built program's --rotated on real links, pipes and devices. It runs in an empty folder.
+set -eu
+project=$(dirname "$0")/..
+. "$project/test/expect.sh"
+request='--pick 2 --tilt 12 --azimuth 140'
+cp "$project/examples/quake.txt" quake.txt
+
+# The record survives, by whatever name --rotated reaches it.
+ln -s quake.txt link.txt
+expect_exit 2 "$PROGRAM" quake.txt $request --rotated link.txt
+expect_text err 'would overwrite the record'
+expect_exit 2 "$PROGRAM" - $request --rotated quake.txt < quake.txt
+expect_text err 'would overwrite the record'
+cat quake.txt | expect_exit 2 "$PROGRAM" - $request --rotated link.txt
+expect_text err 'would overwrite a file'
+cmp quake.txt "$project/examples/quake.txt"
+
+# The plots don't overwrite the rotated record through a link that led nowhere at first.
+ln -s new.txt link.svg
+expect_exit 2 "$PROGRAM" quake.txt $request --rotated new.txt --plot link.svg
+expect_text err 'would overwrite a file'
+expect_text new.txt 'rate 100'
+
+# Both can be thrown away, but a folder or a named pipe can't be written to.
+expect_exit 0 "$PROGRAM" quake.txt $request --rotated /dev/null --plot /dev/null
+mkdir folder
+expect_exit 3 "$PROGRAM" quake.txt $request --rotated folder
+mkfifo pipe
+expect_exit 3 "$PROGRAM" quake.txt $request --rotated pipe
