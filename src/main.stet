@@ -80,15 +80,17 @@ fn redirected_file(input: cli.FileOrDash) -> io.File? {
   if input.path() is none { io.open_stdin() } else { none }
 }
 
-fn read_record(input: cli.FileOrDash, redirected: io.File?) -> Record {
-  reader = match redirected {
-    some(file) => file.reader()
-    none => io.reader_or_stdin(input.path())
-  }
-
+fn parse_record(take reader: io.Reader) -> Record {
   var parser = record.Parser.new()
   reader.each_line(line => parser.add_line(line))
   parser.finish()
+}
+
+fn read_record(input: cli.FileOrDash, redirected: io.File?) -> Record {
+  match redirected {
+    some(file) => parse_record(file.reader())
+    none => parse_record(io.reader_or_stdin(input.path()))
+  }
 }
 
 fn would_overwrite(output: Path, input: cli.FileOrDash, redirected: io.File?) -> Bool {
@@ -133,9 +135,32 @@ fn would_collide(one: Path, other: Path) -> Bool {
   io.is_within(one, other) and io.is_within(other, one) and io.stat(one)?.kind is none | :file
 }
 
+// Whether the record came through a pipe, as with `cat r | backazimuth -` or `<(cat r)`.
+fn is_piped(input: cli.FileOrDash, redirected: io.File?) -> Bool {
+  path = input.path() else return redirected is none
+  io.stat(path)?.kind != :file
+}
+
+// Whether the file reads as this very record.
+fn holds_record(path: Path, samples: Record) -> Bool {
+  if io.stat(path)?.kind != :file { return false }
+  held = parse_record(io.reader(path)) catch record.BadRecord(_) { return false }
+  held == samples
+}
+
 // Refuses to put the rotated record in place of anything but an earlier one.
-fn check_rotated_path(path: Path, plot_path: Path, input: cli.FileOrDash, redirected: io.File?) {
-  if would_overwrite(path, input, redirected) {
+fn check_rotated_path(
+  path: Path,
+  plot_path: Path,
+  samples: Record,
+  input: cli.FileOrDash,
+  redirected: io.File?,
+) {
+  // A record that's already rotated starts as the last run's file does. If it was piped in, only
+  // its samples tell them apart.
+  is_record = would_overwrite(path, input, redirected)
+    or (samples.is_rotated and is_piped(input, redirected) and holds_record(path, samples))
+  if is_record {
     fail Failure.bad_input("--rotated would overwrite the record")
   }
 
@@ -143,7 +168,7 @@ fn check_rotated_path(path: Path, plot_path: Path, input: cli.FileOrDash, redire
     fail Failure.bad_input("the plots would overwrite the file that --rotated saves")
   }
 
-  if must_keep(path, "{rotated_file.comment}\n") {
+  if must_keep(path, "{record.rotated_comment}\n") {
     fail Failure.bad_input("--rotated would overwrite a file that isn't a rotated record")
   }
 }
@@ -193,7 +218,7 @@ fn run(options: Options) {
   check_plot_path(plot_path)
   if options.rotated is some(file) {
     {
-      check_rotated_path(file.path(), plot_path, options.record, redirected)
+      check_rotated_path(file.path(), plot_path, samples, options.record, redirected)
       rotated = rotated_file.rotate(samples, options.settings().orientation)
       io.save_with(file.path(), add => rotated_file.write(rotated, add))
     } catch io.Error(e) {

@@ -887,3 +887,29 @@ test "the plots and the rotated record can't be one file, whether or not it's th
     expect read_file(name) == older
   })
 }
+
+test "a rotated record that's piped in isn't overwritten either" with scenarios {
+  contents = "{rotated_comment}{Quake {}.file()}"
+  with_tool(() => {
+    write_file("z", contents)
+    expect run_command("- --pick 2 --tilt 5 --azimuth 9 --rotated z", input: contents)
+      == failure(2, is_the_record)
+    expect read_file("z") == contents
+  })
+}
+
+test "but the last run's file is replaced, if it can't be the record" with scenarios {
+  // With a first azimuth of 0, that file has just the record's samples.
+  (source, start, first_azimuth) =
+    each(("-", "", 0), ("r.txt", rotated_comment, 0), ("-", rotated_comment, 40))
+  input = "{start}{Quake {}.file()}"
+  with_tool(() => {
+    write_file("r.txt", input)
+    for azimuth in [first_azimuth, 90] {
+      command = "{source} --pick 2 --tilt 0 --azimuth {azimuth} --rotated z"
+      expect run_command(command, input: input).exit_code == 0
+    }
+
+    expect run_upright("z --pick 2").stdout.starts_with("back azimuth: 1473 tenths")
+  })
+}

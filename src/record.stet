@@ -3,6 +3,9 @@
 // Sums and rotations of values up to this size still fit in a float.
 const max_value = 1e300
 
+// The first line of a file that `--rotated` saved.
+pub const rotated_comment = "# Rotated to vertical, north and east."
+
 // Samples per second.
 pub type Rate = F64 where it > 0.0 and it.is_finite()
 
@@ -16,7 +19,11 @@ pub fn Reading.length(self) -> F64 { @z.hypot(@h1).hypot(@h2) }
 
 pub fn Reading.is_whole(self) -> Bool { [@z, @h1, @h2].all(value => value == value.round()) }
 
-pub data Record { rate: Rate, readings: List<Reading> }
+pub data Record {
+  rate: Rate,
+  readings: List<Reading>,
+  is_rotated: Bool = false,  // whether its first line is `rotated_comment`
+}
 
 pub table Problem | message: Str {
   bad_rate        | "expected the samples per second, above 0, as in `rate 100`"
@@ -36,12 +43,13 @@ pub BadRecord is Shown {
 }
 
 // Takes a file a line at a time, so that its text needn't be held in memory.
-pub type Parser { line_number: Int, rate: Rate?, readings: List<Reading> }
+pub type Parser { line_number: Int, rate: Rate?, readings: List<Reading>, is_rotated: Bool = false }
 
 pub fn Parser.new() -> Parser { Parser { line_number: 0, rate: none, readings: [] } }
 
 pub fn Parser.add_line(edit self, line: [u8]) {
   @line_number += 1
+  if @line_number == 1 { @is_rotated = line == rotated_comment }
   (content, _) = line.cut('#')
   words = content.words().list()
   if words.is_empty() { return }
@@ -56,7 +64,7 @@ pub fn Parser.add_line(edit self, line: [u8]) {
 pub fn Parser.finish(take self) -> Record {
   rate = @rate else fail BadRecord.no_samples
   if @readings.is_empty() { fail BadRecord.no_samples }
-  Record { rate, readings: take @readings }
+  Record { rate, readings: take @readings, is_rotated: @is_rotated }
 }
 
 fn parse_rate(words: [[u8]]) -> Rate {

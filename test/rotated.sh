@@ -16,6 +16,16 @@ cat quake.txt | expect_exit 2 "$PROGRAM" - $request --rotated link.txt
 expect_text err 'would overwrite a file'
 cmp quake.txt "$project/examples/quake.txt"
 
+# So does one that was itself saved that way.
+expect_exit 0 "$PROGRAM" quake.txt $request --rotated zne.txt
+cp zne.txt copy.txt
+expect_exit 2 "$PROGRAM" - $request --rotated zne.txt < zne.txt
+for input in - /dev/stdin; do
+  cat zne.txt | expect_exit 2 "$PROGRAM" $input $request --rotated zne.txt
+  expect_text err 'would overwrite the record'
+done
+cmp zne.txt copy.txt
+
 # The plots don't overwrite the rotated record through a link that led nowhere at first.
 ln -s new.txt link.svg
 expect_exit 2 "$PROGRAM" quake.txt $request --rotated new.txt --plot link.svg
