@@ -219,7 +219,10 @@ fn run(options: Options) {
   if options.rotated is some(file) {
     {
       check_rotated_path(file.path(), plot_path, samples, options.record, redirected)
-      rotated = rotated_file.rotate(samples, options.settings().orientation)
+      rotated = rotated_file.prepare(samples, options.settings(), found.direction) catch e {
+        fail Failure.write_failed("the rotated record wouldn't read back: {e.message}")
+      }
+
       io.save_with(file.path(), add => rotated_file.write(rotated, add))
     } catch io.Error(e) {
       fail Failure.write_failed("{e}")

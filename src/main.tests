@@ -913,3 +913,53 @@ test "but the last run's file is replaced, if it can't be the record" with scena
     expect run_upright("z --pick 2").stdout.starts_with("back azimuth: 1473 tenths")
   })
 }
+
+fn wont_read_back(reason: Str) -> CommandResult {
+  failure(3, "the rotated record wouldn't read back: {reason}")
+}
+
+test "a rotated value that's too large to read isn't saved, even outside the window"
+    with scenarios {
+  input = "{Quake {}.file()}0 1e300 1e300\n"
+  with_tool(() => {
+    expect run_command("- --pick 2 --tilt 0 --azimuth 45 --rotated z", input: input)
+      == wont_read_back("a rotated value isn't from -1e300 to 1e300")
+    expect read_file("z") is none and read_file("particle-motion.svg") is none
+    expect run_command("- --pick 2 --tilt 0 --azimuth 90 --rotated z", input: input).exit_code == 0
+    expect run_upright("z --pick 2").stdout.starts_with("back azimuth: 1473 tenths")
+  })
+}
+
+// The microseism's record, in whole counts, with an offset on each component.
+fn offset_microseism(offset: Int) -> Text {
+  samples = records.microseism.lines().filter(line => line.bytes[0] is not '#' | 'r')
+  "rate 40\n"
+    + samples
+      .map(line => {
+        line.words().map(word => "{(word.to_int() else panic("it's a count")) + offset}").join(" ")
+      })
+      .join("\n")
+}
+
+test "nor is a record whose offset would round its filtered answer away" with scenarios {
+  input = offset_microseism(1_000_000_000_000_000)
+  with_tool(() => {
+    expect run_microseism("--pick 4 --highpass 2", input).stdout.starts_with("back azimuth: 601 ")
+    expect run_microseism("--pick 4 --highpass 2 --rotated z", input)
+      == wont_read_back("with this filter, the rounding of its offset would change the answer")
+    expect read_file("z") is none
+
+    // With no filter, both runs analyze the very same samples.
+    outcome = run_microseism("--pick 4 --rotated z", input)
+    expect outcome.exit_code == 0 and run_upright("z --pick 4") == outcome
+  })
+}
+
+test "but a 32-bit digitizer's offset doesn't stop a filtered run from saving" (offset: i32)
+    with scenarios {
+  with_tool(() => {
+    outcome = run_microseism("--pick 4 --highpass 2 --rotated z", offset_microseism(offset))
+    expect outcome.stdout.starts_with("back azimuth: 601 ")
+    expect run_upright("z --pick 4 --highpass 2") == outcome
+  })
+}

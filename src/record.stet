@@ -19,6 +19,9 @@ pub fn Reading.length(self) -> F64 { @z.hypot(@h1).hypot(@h2) }
 
 pub fn Reading.is_whole(self) -> Bool { [@z, @h1, @h2].all(value => value == value.round()) }
 
+// Whether a sample file may hold this reading.
+pub fn Reading.is_in_range(self) -> Bool { [@z, @h1, @h2].all(value => value.abs() <= max_value) }
+
 pub data Record {
   rate: Rate,
   readings: List<Reading>,

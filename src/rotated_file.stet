@@ -1,6 +1,13 @@
 // Makes the sample file that `--rotated` saves: the record that an upright sensor would have made.
+import ./analysis { Settings }
+import ./direction { Direction }
 import ./orientation { Orientation }
 import ./record { Reading, Record }
+
+pub table WontReadBack | message: Str {
+  too_large            | "a rotated value isn't from -1e300 to 1e300"
+  other_answer         | "with this filter, the rounding of its offset would change the answer"
+}
 
 // An upright sensor that faces north reads up, north and east as Z, H1 and H2.
 fn upright_reading(reading: Reading, sensor: Orientation) -> Reading {
@@ -8,9 +15,22 @@ fn upright_reading(reading: Reading, sensor: Orientation) -> Reading {
   Reading { z: ground.up, h1: ground.north, h2: ground.east }
 }
 
-pub fn rotate(original: Record, sensor: Orientation) -> Record {
+fn rotate(original: Record, sensor: Orientation) -> Record {
   readings = original.readings.map(each => upright_reading(each, sensor))
   Record { rate: original.rate, readings, is_rotated: true }
+}
+
+// Returns the rotated record, once it's been found to give the original's `answer`. It may not: a
+// filter takes the offset off the original before rotating it, but the saved samples keep theirs,
+// and are rounded with it.
+pub fn prepare(original: Record, settings: Settings, answer: Direction) -> Record {
+  rotated = rotate(original, settings.orientation)
+  if not rotated.readings.all(each => each.is_in_range()) { fail WontReadBack.too_large }
+
+  upright = Settings { ..settings, orientation: Orientation(0.0, 0.0, 0.0) }
+  read_back = analysis.analyze(rotated, upright) catch _ { fail WontReadBack.other_answer }
+  if read_back.direction != answer { fail WontReadBack.other_answer }
+  rotated
 }
 
 // Passes the file to `add` a line at a time, so that its text needn't be held in memory. A float is
