@@ -173,26 +173,61 @@ fn check_rotated_path(
   }
 }
 
-fn run(options: Options) {
-  // Plots are saved only for a record that wasn't refused, and never over a file that may be it.
-  claim before io.save(_, _) { analysis.analyze returned _ }
-  claim before io.save(saved, _) { would_overwrite(output: saved) returned false }
-
-  // Nor over any file that must be kept. One may be saved while the input is awaited, so it's
-  // looked for last.
-  claim before io.save(saved, _) {
-    after analysis.analyze(_, _) returned _ { must_keep(saved, "<svg") returned false }
+fn locate(samples: Record, settings: analysis.Settings) -> analysis.Analysis {
+  claim if succeeds {
+    analysis.analyze(samples, settings) returns found and identical(result, found)
   }
 
-  // What's analyzed is the record that was read, with the options that were given.
-  claim before analysis.analyze(analyzed, settings) {
+  analysis.analyze(samples, settings) catch e {
+    if e is filter.BadCorner(_) { fail Failure.bad_input("{e}") }
+    fail Failure.refused("{e}")
+  }
+}
+
+fn run(options: Options) {
+  // Plots are saved only for a record that wasn't refused, and never over a file that may be it.
+  claim before io.save(_, _) { locate returned _ }
+  claim before io.save(saved, _) { would_overwrite(output: saved) returned false }
+
+  // Nor over any file that must be kept. One may be saved while the input is awaited, or be the
+  // rotated record, so it's looked for last.
+  claim before io.save(saved, _) {
+    after locate(_, _) returned _ { must_keep(saved, "<svg") returned false }
+  }
+
+  claim before io.save(saved, _) {
+    after io.save_with(_, _, _) returned _ { must_keep(saved, "<svg") returned false }
+  }
+
+  // The same goes for the rotated record, which is saved just when it's asked for.
+  claim before io.save_with(saved, _, _) {
+    rotated_file.prepare returned _
+      and would_overwrite(output: saved) returned false
+      and after locate(_, _) returned _ {
+        must_keep(saved, "# Rotated to vertical, north and east.\n") returned false
+      }
+  }
+
+  claim if options.rotated is none { io.save_with never called }
+  claim if succeeds and options.rotated is some(file) {
+    any io.save_with(saved, _, _) returned _ { saved == file.path() }
+  }
+
+  // What's analyzed and rotated is the record that was read, with the options that were given.
+  claim before locate(analyzed, settings) {
     (any read_record(_, _) returned samples { identical(analyzed, samples) })
       and identical(settings, options.settings())
   }
 
+  claim before rotated_file.prepare(original, settings, answer) {
+    any locate(analyzed, used) returned found {
+      identical(original, analyzed) and identical(settings, used) and answer == found.direction
+    }
+  }
+
   // What's printed is the report of that analysis, so it starts with its answer.
   claim if succeeds {
-    any analysis.analyze(_, _) returned found {
+    any locate(_, _) returned found {
       io.printed() is some(out) and report.opening(found.direction).is_prefix_of(out)
     }
   }
@@ -208,11 +243,7 @@ fn run(options: Options) {
   }
 
   samples = read_record(options.record, redirected) catch e { fail Failure.bad_input("{e}") }
-  found = analysis.analyze(samples, options.settings()) catch e {
-    if e is filter.BadCorner(_) { fail Failure.bad_input("{e}") }
-    fail Failure.refused("{e}")
-  }
-
+  found = locate(samples, options.settings())
   figure = plot.svg(found)
 
   check_plot_path(plot_path)

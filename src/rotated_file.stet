@@ -1,6 +1,7 @@
 // Makes the sample file that `--rotated` saves: the record that an upright sensor would have made.
 import ./analysis { Settings }
 import ./direction { Direction }
+import ./motion { Motion }
 import ./orientation { Orientation }
 import ./record { Reading, Record }
 
@@ -24,6 +25,32 @@ fn rotate(original: Record, sensor: Orientation) -> Record {
 // filter takes the offset off the original before rotating it, but the saved samples keep theirs,
 // and are rounded with it.
 pub fn prepare(original: Record, settings: Settings, answer: Direction) -> Record {
+  // It has the same rate, and every sample once and in order, rotated and nothing more.
+  claim if succeeds {
+    identical(result.rate, original.rate) and result.readings.size == original.readings.size
+  }
+
+  claim if succeeds {
+    every index, reading in result.readings {
+      identical(
+        Motion { up: reading.z, north: reading.h1, east: reading.h2 },
+        settings.orientation.to_ground(original.readings[index]),
+      )
+    }
+  }
+
+  // The reader takes each value, and an upright sensor's analysis of them gives that answer.
+  claim if succeeds {
+    every reading in result.readings {
+      reading.z.abs() <= 1e300 and reading.h1.abs() <= 1e300 and reading.h2.abs() <= 1e300
+    }
+  }
+
+  claim if succeeds {
+    unturned = Settings { ..settings, orientation: Orientation(0.0, 0.0, 0.0) }
+    analysis.analyze(result, unturned) returns again and again.direction == answer
+  }
+
   rotated = rotate(original, settings.orientation)
   if not rotated.readings.all(each => each.is_in_range()) { fail WontReadBack.too_large }
 
