@@ -244,10 +244,8 @@ fn run(options: Options) {
 
   samples = read_record(options.record, redirected) catch e { fail Failure.bad_input("{e}") }
   found = locate(samples, options.settings())
-  figure = plot.svg(found)
-
-  check_plot_path(plot_path)
   if options.rotated is some(file) {
+    check_plot_path(plot_path)  // A run that's refused saves neither file.
     {
       check_rotated_path(file.path(), plot_path, samples, options.record, redirected)
       rotated = rotated_file.prepare(samples, options.settings(), found.direction) catch e {
@@ -258,11 +256,11 @@ fn run(options: Options) {
     } catch io.Error(e) {
       fail Failure.write_failed("{e}")
     }
-
-    // That may have taken seconds, and a link that led nowhere may now lead to what was saved.
-    check_plot_path(plot_path)
   }
 
+  // By now the record's memory is free, and a link that led nowhere may lead to the rotated record.
+  figure = plot.svg(found)
+  check_plot_path(plot_path)
   io.save(plot_path, figure) catch e { fail Failure.write_failed("{e}") }
   io.write_stdout(report.text(found)) catch e {
     fail Failure.write_failed("the output is incomplete: {e}")
