@@ -73,3 +73,4 @@
 - A rotated record is a file whose first line is exactly `# Rotated to vertical, north and east.`
 - If a rotated record is piped in, a file with the same rate and samples is taken to be that record.
 - The rotated record is saved before the plots. If it can't be, the plots aren't written either.
+  If only the plots can't be, it stays saved.

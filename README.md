@@ -62,6 +62,32 @@ two settled samples before the pick, neither candidate is chosen.
 **Slack.** A low-pass makes the arrival rise slowly, so half a period of its corner is added to
 `--pick-slack`. At 50 samples a second, `--lowpass 5` turns the default of 2 into 7.
 
+## Saving the rotated record
+
+With an answer or two candidates, `--rotated FILE` also saves the whole record as a sample file. The
+report and the plots are the same as without it.
+
+    tmp/main examples/quake.txt --pick 2 --tilt 12 --azimuth 140 --rotated zne.txt
+
+After a comment and the rate, zne.txt has up, north and east for each of the record's samples, in
+order, with enough digits that nothing is lost:
+
+    # Rotated to vertical, north and east.
+    rate 100
+    -11.991038410047198 -2.210843295078943 -1.6694818877056494
+
+Your own comments aren't copied. The samples keep their offset and aren't filtered, so you can try other
+corners on the file. Read back with `--tilt 0 --azimuth 0` and the same pick, window and filter, it gives
+the same answer. A day at 100 samples a second takes about 3 s and 490 MB of disk.
+
+Running again replaces the file, as it does any that's empty or starts with that comment's line. Any
+other is left as it was, and so is the record itself, even if an earlier run saved it. The plots need a
+different name.
+
+A file that wouldn't read back to the same answer isn't saved, and the command exits with 3. That takes
+a rotated value over 1e300, or a filter and motion under about 1e-13 of the offset, as in a synthetic
+record with no noise. For the second, save it without the filter: the file is the same.
+
 ## Limits
 
 - The wave is taken to come from below. One from above gets the opposite back azimuth.
@@ -76,6 +102,8 @@ two settled samples before the pick, neither candidate is chosen.
 - The checks on the 45° angle and on the scatter make a wrong bearing rare, but can't rule it out. An S
   wave can still drag the line, so set `--after` to end the window before it. The checks also hold back
   some right answers for weak, steep waves.
+- A pipe doesn't say which file it was filled from. If you edit a rotated record on its way in, as in
+  `head zne.txt |`, then `--rotated zne.txt` takes that file for the last run's, and replaces it.
 
 ## The sample file
 
@@ -102,14 +130,16 @@ the file `-` to read standard input.
 | `--pick-slack N` | how many samples early the pick may be | 2 |
 | `--highpass HZ`, `--lowpass HZ` | the corners of the filter | no filter |
 | `--plot FILE` | where to write the plots | particle-motion.svg |
+| `--rotated FILE` | where to save the record as up, north and east | not saved |
 
 The plots replace an ordinary file only if it's empty or its first four bytes are `<svg`, as in the
 command's own plots. Any other is left as it was, whatever its name, and no report is printed.
 
 It exits with 0 for an answer or two candidates, 1 if it refuses the pick, the window or its motion, 2
-for a bad option, corner or record, or if the plots would overwrite a file that they mustn't, and 3 if
-it can't write its output. A bad corner is reported ahead of a refused pick or window, and a refused
-record or window ahead of a file that doesn't start with `<svg`.
+for a bad option, corner or record, or if the plots or `--rotated` would overwrite a file that they
+mustn't, and 3 if it can't write its output. If a file isn't saved, no report is printed. A bad
+corner is reported ahead of a refused pick or window, and a refused record or window ahead of a file
+that doesn't start with `<svg`, or any trouble with `--rotated`.
 
 ## What's proved and what's tested
 
@@ -139,15 +169,24 @@ Proved, of any run that doesn't panic:
 - The report starts with that back azimuth or those two candidates, and then the incidence, for the
   record that was read. Reading the file, passing each option on, the wording of the reasons and the
   report's other lines are only tested.
-- At most one file is written, and only after the analysis has succeeded. If it's an ordinary file,
-  it has by then been read and found to be empty or to start with `<svg`. That doesn't see a file
-  that's put there during the save. A check has also found that it isn't the record, but that check
-  itself is only tested.
+- The rotated record has the record's rate, and each of its samples once and in order, rotated and
+  nothing more. With `--rotated`, a run that succeeds has saved to that name. Writing the samples out as
+  text, and that they read back exactly, are only tested.
+- At most two files are written, the plots and any `--rotated` one, and only after the analysis has
+  succeeded. If one is an ordinary file, it has by then been read and found to be empty or to start with
+  `<svg` for the plots, or the comment's line for the other. That doesn't see a file that's put there
+  during the save. A check has also found that it isn't the record, but that check itself is only
+  tested, as are those for a rotated record that's piped in and for two outputs with one name.
 
 Checked at run time, by their types: a back azimuth is from 0 to 3,599, and an incidence from 0 to 900.
 
+Checked on every run with `--rotated`, before saving: each rotated value is one that the command reads,
+and the rotated samples give the same back azimuth or candidates, and the same incidence. That an
+ordinary record passes this check is only tested.
+
 Only tested: all that the plots show, that the answer points at the earthquake however the sensor lies,
-that an offset doesn't change it, and that the exit code says how the run ended. The tests locate
-synthetic earthquakes from generated directions, sensor orientations, noise and S waves, compare the
-analysis with an exact model and the filter with its textbook equations, read the plotted paths back, and
-run a whole day at 100 samples a second. No record of a real earthquake has been tried.
+that an offset doesn't change it, that `--rotated` changes neither the report nor the plots, and that
+the exit code says how the run ended. The tests locate synthetic earthquakes from generated directions,
+sensor orientations, noise and S waves, compare the analysis with an exact model and the filter with
+its textbook equations, read the plotted paths back, and run a whole day at 100 samples a second. No
+record of a real earthquake has been tried.
