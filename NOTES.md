@@ -71,6 +71,7 @@
 - The answer in rule 12 is the back azimuth, or the candidates and their reason, and the incidence. With
   a filter, the report's other numbers may differ by rounding.
 - A rotated record is a file whose first line is exactly `# Rotated to vertical, north and east.`
-- If a rotated record is piped in, a file with the same rate and samples is taken to be that record.
+- If a rotated record is piped in, a rotated file with the same rate and samples is taken to be that
+  record. One that differs is taken for the last run's.
 - The rotated record is saved before the plots. If it can't be, the plots aren't written either.
   If only the plots can't be, it stays saved.
