@@ -144,49 +144,51 @@ that doesn't start with `<svg`, or any trouble with `--rotated`.
 ## What's proved and what's tested
 
 Proved, of any run that doesn't panic:
-- The window lies inside the record, starts before it ends and holds at least the minimum. It has just
-  the samples asked for that the record has after any settling ones, with each time taken to the nearest
-  sample. Any such window is accepted if the corners are, though its motion may still be refused.
-- The corners are refused just when they break the rule above, whatever the pick and the window.
-- No settling sample is in the window or the noise. That the settling time is 3 seconds divided by the
-  lowest corner is only tested.
-- A filtered sample comes from that sample and the earlier ones alone. Changing the values after the
-  window can't turn one answer into another. That the filter is a Butterworth is only tested.
-- The line of motion is worked out from all of the window's samples, rotated and filtered, and from no
-  others. The rotation, the covariance and its axis are only tested.
-- The noise level is the largest vertical motion in the `--noise` seconds just before the pick, less any
-  settling samples, from their mean. The first motion is the top of the first swing from the pick to the
-  window's end, allowing for the slack. Both allow for rounding. Working out the slack, the mean and that
-  allowance, and taking a height that's within it to be zero or the noise level, are only tested.
-- No back azimuth is chosen if the first motion is smaller than the noise, or if there are under two
-  samples of noise. Two candidates are always exactly half a turn apart, and the reason for them follows
-  from the first motion, the noise and the line of motion.
-- Otherwise one is chosen just when the line isn't horizontal, is at least its scatter away from both
-  the vertical and the horizontal, and agrees with the first motion, to within 45.0° in space and to
-  within the noise on the map. It's the one at the line's lower end, so no error in the first motion
-  can reverse it, though an error in the line can. Working out the line's heading, incidence and
-  scatter, and the first motion's angle to it and parts along it, is only tested.
-- The report starts with that back azimuth or those two candidates, and then the incidence, for the
-  record that was read. Reading the file, passing each option on, the wording of the reasons and the
-  report's other lines are only tested.
-- The rotated record has the record's rate, and each of its samples once and in order, rotated and
-  nothing more. With `--rotated`, a run that succeeds has saved to that name. Writing the samples out as
-  text, and that they read back exactly, are only tested.
-- At most two files are written, the plots and any `--rotated` one, and only after the analysis has
-  succeeded. If one is an ordinary file, it has by then been read and found to be empty or to start with
-  `<svg` for the plots, or the comment's line for the other. That doesn't see a file that's put there
-  during the save. A check has also found that it isn't the record, but that check itself is only
-  tested, as are those for a rotated record that's piped in and for two outputs with one name.
+- **The window** lies inside the record, starts before it ends and holds at least the minimum. It has
+  the samples that you asked for, to the nearest sample, clipped to the record and past any settling
+  samples. No window that meets these rules is refused, though its motion may be.
+- **The corners** are refused just when they break the rule under Filtering, whatever the pick and the
+  window.
+- **The filter** never looks ahead: changing the values after the window can't turn one answer into
+  another. No settling sample is in the window or the noise.
+- **The line of motion** is worked out from the whole window.
+- **The noise level** is the largest vertical motion in the `--noise` seconds just before the pick,
+  measured from their mean. **The first motion** is the top of the first swing between the pick and the
+  window's end, allowing for the slack. Both allow for rounding.
+- **No back azimuth is chosen** if the first motion is smaller than the noise, or if there are under two
+  samples of noise. Two candidates are always exactly half a turn apart, and their reason is the first
+  that applies.
+- **Otherwise one is chosen** just when the line passes the checks at the top of this page: it agrees
+  with the first motion, and is neither horizontal nor too close to vertical or horizontal for its
+  scatter. The choice is always the line's lower end. So an error in the first motion can't reverse it,
+  though an error in the line can.
+- **The report** starts with that back azimuth or those two candidates, and then the incidence.
+- **`--rotated`** rotates each of the record's samples once, in order, and keeps the rate. A run that
+  succeeds has saved a file to that name. That the file holds those samples, with none missing and no
+  digit lost, is only tested.
+- **At most two files are written,** the plots and any `--rotated` one, and only after the analysis has
+  succeeded. An ordinary file is replaced only if it was found to be empty, or to start with `<svg` (for
+  the plots) or the comment's line (for `--rotated`). A file that's put there during the save isn't seen.
 
-Checked at run time, by their types: a back azimuth is from 0 to 3,599, and an incidence from 0 to 900.
+Checked on every run: a back azimuth is from 0 to 3,599, and an incidence from 0 to 900. With
+`--rotated`, before saving, the rotated samples are checked to be in the range that the command reads,
+and to give the same back azimuth or candidates, and the same incidence. That an ordinary record passes
+this check is only tested.
 
-Checked on every run with `--rotated`, before saving: each rotated value is one that the command reads,
-and the rotated samples give the same back azimuth or candidates, and the same incidence. That an
-ordinary record passes this check is only tested.
+The proved rules rely on these jobs, which are only tested:
+- Reading the file and the options.
+- Giving the analysis the right samples for the window and the noise, filtered if you asked for that.
+- The arithmetic: the rotation, the Butterworth filter and its settling time, the covariance and its
+  axis, every angle, the comparison on the map, the slack, the noise's mean and the allowance for
+  rounding.
+- Telling that an output is the record itself, piped in or not, or that both outputs are one file.
 
-Only tested: all that the plots show, that the answer points at the earthquake however the sensor lies,
-that an offset doesn't change it, that `--rotated` changes neither the report nor the plots, and that
-the exit code says how the run ended. The tests locate synthetic earthquakes from generated directions,
-sensor orientations, noise and S waves, compare the analysis with an exact model and the filter with
-its textbook equations, read the plotted paths back, and run a whole day at 100 samples a second. No
-record of a real earthquake has been tried.
+These are only tested too:
+- That the answer points at the earthquake however the sensor lies, and that an offset doesn't change it.
+- The plots, the wording of the reasons, the report's other lines and the exit codes.
+- That `--rotated` changes neither the report nor the plots.
+
+The tests locate synthetic earthquakes from generated directions, sensor orientations, noise and S
+waves. They compare the analysis with an exact model and the filter with its textbook equations, read
+the plotted paths back, and run a whole day at 100 samples a second. No record of a real earthquake has
+been tried.
