@@ -73,3 +73,73 @@ These follow the rules as they're written, but could hurt a user. Each exits wit
 7. **Should a run that loses its report succeed?** `--rotated f > f` and `--plot f > f` do.
 8. **Is it right that the file isn't saved if it wouldn't read back?** That's an open question in
    NOTES.md. Both bugs reach it with ordinary values, and the exit with 3 costs the report as well.
+
+## 2027-01-07, of 7f3d14a
+
+Two more bugs, both on rare input. The code hasn't changed since the review above, so its two are
+still open.
+
+**Tried.** 20,000 short records with tied whole counts, steps, or values from 5e-324 to 1e300. None
+panicked, and each plot was well-formed. About 11,000 were run again on a tilted sensor with an offset,
+and gave the same answer, except with a corner a hair below half the rate, which no user would give.
+Also: fill values, clipped peaks, early and late picks, rates from 1e-5 to 1e21, odd file names and modes,
+closed streams, other ways to fill standard input, an interrupted save, a file that's put in place
+during one, a day's window (5 s), and a look at a plot with long labels.
+
+The commands below use the example's earthquake, which is at 57.4°, after a minute of noise:
+
+    sensor='--tilt 12 --azimuth 140'
+    awk -v samples=6000 -v amplitude=0 -v noise=12 -f test/quake.awk > long.txt
+    tail -n +4 examples/quake.txt >> long.txt
+
+### Bugs
+
+**1. With a filter, a fill value in the first sample wipes out an earthquake a minute later.** 1e20 is
+what NumPy writes for a masked sample, as when a record is padded at its start:
+
+    sed '4s/.*/1e20 1e20 1e20/' long.txt | tmp/main - --pick 62 $sensor --highpass 2
+
+- Right answer: 57.4°, incidence 31.9°. The value is in range, and the ringing from it is long gone by
+  the pick. The filter that NOTES.md describes, worked to 80 digits, gives that answer. So does the
+  program, if the fill is in the second sample or left out. With no filter it gives 57.4° too.
+- It did: exit 0, with candidates 0.1° and 180.1°, incidence 63.6° and rectilinearity 1.000, "because the
+  ground doesn't move up or down". Both candidates are wrong. With the fill in H1 alone, they're 140.0°
+  and 320.0°. NetCDF's fill, 9.96921e36, does the same.
+- `--lowpass 10` refuses with a false reason, "the ground doesn't move in the window". Adding `--rotated`
+  to the command above exits with 3, and blames an offset.
+
+**2. `--rotated` overwrites its own record when that comes in a here-string.** In bash 5.2:
+
+    tmp/main long.txt --pick 62 $sensor --rotated zne.txt
+    tmp/main - --pick 62 --tilt 0 --azimuth 5 --rotated zne.txt <<< "$(cat zne.txt)"
+
+- Right answer: exit 2, "--rotated would overwrite the record", as with `cat zne.txt |` or `< zne.txt`.
+  Rule 13 and README.md say that the record is left as it was, even if an earlier run saved it. Their
+  one exception is a record that's edited on its way in, and this one isn't.
+- It did: exit 0, and replaced zne.txt with samples that are turned by 5°, so it now reads back as 62.4°.
+  The same command is refused if the file is 65,000 bytes long, but not if it's 66,000.
+
+### For the owner to decide
+
+These follow the rules as they're written, but could hurt a user. Each exits with 0 unless it says so.
+
+1. **Should a rotated record be rotated again without a warning?** Run the saved file with the sensor's
+   options still on the line, as in `tmp/main zne.txt --pick 62 $sensor`, and it chooses 217.1° for
+   57.4°, with rectilinearity 0.990. The file's first line says that it's already rotated.
+2. **Should one huge sample switch off the check against the noise?** NOTES.md counts 1e-13 of it as
+   rounding, so the noise level becomes 0. Turn line 234 of examples/quake.txt into `1e20 1e20 1e20`, and
+   it chooses 0.1°, where a fill of 999999 chooses neither. Or scale long.txt by 1e-10, as if in meters,
+   and fill its first sample with -12345: `--pick 61.9 --highpass 2` chooses 57.6°, though the true
+   first motion is half the noise.
+3. **Should clipping be noticed?** With examples/quake.txt clipped at ±200, it chooses 70.3°, with
+   rectilinearity 0.967.
+4. **Are two samples of noise enough?** On pure noise with `--highpass 1 --lowpass 5`, a bearing was chosen
+   in 22% of 500 runs at `--pick 3.02`, just after the filter settles, and in 5% at `--pick 5`. The report
+   doesn't say that the noise was cut short.
+5. **May a file that's put in place during the save be lost?** README.md names this gap. A record that was
+   copied to the `--rotated` name while a day was being saved there was replaced.
+6. **Should an interrupted save clean up?** Ctrl-C during a day's `--rotated` left a hidden file of 378 MB.
+   It stays until that same name is saved again.
+7. **Should a second run from a piped rotated record be refused?** `cat zne.txt | tmp/main - --pick 62
+   --tilt 0 --azimuth 0 --rotated out.txt` works. Run it again with `--azimuth 5`, and it exits with 2,
+   "would overwrite the record", though the ticket says that the last run's file is replaced.
