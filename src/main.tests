@@ -963,3 +963,32 @@ test "but a 32-bit digitizer's offset doesn't stop a filtered run from saving" (
     expect run_upright("z --pick 4 --highpass 2") == outcome
   })
 }
+
+const upright_quake = records.upright_quake.replace(", ", "\n") + "\n"
+
+// What's printed for that record, at this back azimuth.
+fn upright_quake_report(bearing: Str) -> CommandResult {
+  stdout = """
+    back azimuth: {bearing}
+    incidence: 320 tenths of a degree (32.0°)
+    first motion: up 610.8 at 1.05 s
+    noise level: 15.82
+    rectilinearity: 1.000
+    window: 0.95 s to 1.5 s, 23 samples
+
+    """
+  CommandResult { stdout }
+}
+
+test "a rotated record isn't overwritten when only a part of it is piped in" with scenarios {
+  contents = "{rotated_comment}{upright_quake}"
+  input = upright_quake.lines()[..55].join("\n") + "\n"
+  with_tool(() => {
+    write_file("zne.txt", contents)
+    outcome = run_command("- --pick 1 {upright} --rotated zne.txt", input: input)
+    expect outcome.exit_code == 2 and outcome.stdout == ""
+    expect outcome.stderr.contains("would overwrite")
+    expect read_file("zne.txt") == contents and read_file("particle-motion.svg") is none
+    expect run_upright("zne.txt --pick 1") == upright_quake_report("567 tenths of a degree (56.7°)")
+  })
+}

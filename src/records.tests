@@ -125,3 +125,16 @@ pub const in_meters = """
   4000001e-9 -2500002e-9 1200002e-9, 4000006e-9 -2500000e-9 1199995e-9
   4000012e-9 -2499994e-9 1199990e-9, 4000015e-9 -2499987e-9 1199984e-9
   """
+
+// A P wave at 1 s, as up, north and east. Commas stand for line breaks.
+pub const upright_quake = """
+  rate 40
+  3 2 -4, -7 -2 1, 0 3 -2, 9 3 10, 1 -1 -4, 4 5 1, 2 -1 -2, -1 -9 -5, 0 1 5, 3 2 0, -11 0 -4
+  2 -1 -2, -3 -1 -10, -8 6 2, -2 -2 -2, 16 3 0, -3 -12 1, 7 5 1, -3 -6 0, -2 -6 8, -5 -3 -12
+  8 -1 0, 1 -4 -3, 1 -4 2, 6 4 7, 5 9 1, 2 -5 -1, -4 0 -5, 2 13 -4, 3 3 -4, -2 -3 2, -3 13 4
+  6 11 7, -1 2 0, 1 5 -10, -8 -2 2, -3 -1 5, 3 -1 -2, -7 2 0, -5 2 -2, -2 -8 4, 409 -139 -215
+  611 -210 -323, 564 -192 -300, 325 -109 -175, 2 -2 2, -284 94 131, -408 153 215, -368 123 189
+  -213 74 110, -4 -5 -2, 187 -61 -96, 265 -96 -147, 246 -77 -127, 133 -40 -72, 9 -1 -7, -117 39 56
+  -180 58 88, -159 56 82, -94 36 50, -6 1 9, 79 -31 -33, 128 -39 -72, 99 -27 -57, 64 -18 -31
+  9 1 3, -49 19 40, -82 20 46, -76 25 32, -35 14 25, -3 0 -11, 38 -9 -17
+  """
