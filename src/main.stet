@@ -208,6 +208,17 @@ fn run(options: Options) {
       }
   }
 
+  // Standard input may have been filled from any file, so then it takes the place of no data.
+  claim before io.save_with(saved, _, _) {
+    if options.record.path() is none {
+      after locate(_, _) returned _ {
+        any io.stat(checked) returned found {
+          checked == saved and (found?.kind != :file or found?.size == 0)
+        }
+      }
+    }
+  }
+
   claim if options.rotated is none { io.save_with never called }
   claim if succeeds and options.rotated is some(file) {
     any io.save_with(saved, _, _) returned _ { saved == file.path() }
