@@ -1,11 +1,7 @@
 # Notes
 
 ## Open questions about the spec
-- May `--rotated` replace a file that the command didn't save? The ticket only names the last run's.
-  For now any other is kept, as it is from the plots (rule 13).
-- What if the rotated record wouldn't read back to the same answer? It takes a value over 1e300, or a
-  filter and motion that's lost in the rounding of a far larger offset. For now rule 12 wins over
-  saving: the command writes nothing, says why, and exits with 3.
+None.
 
 ## Rules that must always hold
 1. The back azimuth points at the earthquake, and never away from it, whether the ground first moves
@@ -30,6 +26,8 @@
     my record gave.
 13. It never overwrites my record, the plots, or any file that holds anything but a rotated record,
     and a refused record, pick or window saves none.
+14. However my record reaches the command, it's never overwritten. If it comes from standard input or
+    a pipe, `--rotated` replaces no file that holds anything.
 
 ## Other rules
 - The pick and each length of time go to the nearest sample, and the window includes both its ends.
@@ -71,7 +69,7 @@
 - The answer in rule 12 is the back azimuth, or the candidates and their reason, and the incidence. With
   a filter, the report's other numbers may differ by rounding.
 - A rotated record is a file whose first line is exactly `# Rotated to vertical, north and east.`
-- If a rotated record is piped in, a rotated file with the same rate and samples is taken to be that
-  record. One that differs is taken for the last run's.
+- Standard input counts as that by any name, such as /dev/stdin, and even if it's a file, as with `<`.
+  A here-string on another descriptor counts as a pipe.
 - The rotated record is saved before the plots. If it can't be, the plots aren't written either.
   If only the plots can't be, it stays saved.

@@ -81,8 +81,9 @@ corners on the file. Read back with `--tilt 0 --azimuth 0` and the same pick, wi
 the same answer. A day at 100 samples a second takes about 3 s and 490 MB of disk.
 
 Running again replaces the file, as it does any that's empty or starts with that comment's line. Any
-other is left as it was, and so is the record itself, even if an earlier run saved it. The plots need a
-different name.
+other is left as it was, and so is the record itself, even if an earlier run saved it. If the record
+comes from standard input or a pipe, it could be from any file, so only an empty one is replaced. The
+plots need a different name.
 
 A file that wouldn't read back to the same answer isn't saved, and the command exits with 3. That takes
 a rotated value over 1e300, or a filter and motion under about 1e-13 of the offset, as in a synthetic
@@ -102,8 +103,6 @@ record with no noise. For the second, save it without the filter: the file is th
 - The checks on the 45° angle and on the scatter make a wrong bearing rare, but can't rule it out. An S
   wave can still drag the line, so set `--after` to end the window before it. The checks also hold back
   some right answers for weak, steep waves.
-- A pipe doesn't say which file it was filled from. If you edit a rotated record on its way in, as in
-  `head zne.txt |`, then `--rotated zne.txt` takes that file for the last run's, and replaces it.
 
 ## The sample file
 
@@ -168,7 +167,8 @@ Proved, of any run that doesn't panic:
   digit lost, is only tested.
 - **At most two files are written,** the plots and any `--rotated` one, and only after the analysis has
   succeeded. An ordinary file is replaced only if it was found to be empty, or to start with `<svg` (for
-  the plots) or the comment's line (for `--rotated`). A file that's put there during the save isn't seen.
+  the plots) or the comment's line (for `--rotated`). If the record is `-`, then `--rotated` replaces
+  only an empty one. A file that's put there during the save isn't seen.
 
 Checked on every run: a back azimuth is from 0 to 3,599, and an incidence from 0 to 900. With
 `--rotated`, before saving, the rotated samples are checked to be in the range that the command reads,
@@ -181,7 +181,8 @@ The proved rules rely on these jobs, which are only tested:
 - The arithmetic: the rotation, the Butterworth filter and its settling time, the covariance and its
   axis, every angle, the comparison on the map, the slack, the noise's mean and the allowance for
   rounding.
-- Telling that an output is the record itself, piped in or not, or that both outputs are one file.
+- Telling that an output is the record itself, that a name such as /dev/stdin is standard input or a
+  pipe, or that both outputs are one file.
 
 These are only tested too:
 - That the answer points at the earthquake however the sensor lies, and that an offset doesn't change it.

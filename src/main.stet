@@ -135,32 +135,23 @@ fn would_collide(one: Path, other: Path) -> Bool {
   io.is_within(one, other) and io.is_within(other, one) and io.stat(one)?.kind is none | :file
 }
 
-// Whether the record came through a pipe, as with `cat r | backazimuth -` or `<(cat r)`.
-fn is_piped(input: cli.FileOrDash, redirected: io.File?) -> Bool {
-  path = input.path() else return redirected is none
-  io.stat(path)?.kind != :file
+// Whether the record is an ordinary file that the command line names, itself or by a link. A link
+// such as /dev/fd/3 may instead lead to standard input, or to a here-string's nameless file.
+fn is_named(input: cli.FileOrDash) -> Bool {
+  path = input.path() else return false
+  if io.stat_no_follow(path)?.kind == :file { return true }
+  _ = io.real_path(path) catch io.Error { reason: :missing, .. } { return false }
+  io.stat(path)?.kind == :file and not io.is_same_file(path, "/dev/stdin")
 }
 
-// Whether the file reads as this very record.
-fn holds_record(path: Path, samples: Record) -> Bool {
-  if io.stat(path)?.kind != :file { return false }
-  held = parse_record(io.reader(path)) catch record.BadRecord(_) { return false }
-  held == samples
+fn holds_anything(path: Path) -> Bool {
+  io.stat(path) is some(found) and found.kind == :file and found.size != 0
 }
 
-// Refuses to put the rotated record in place of anything but an earlier one.
-fn check_rotated_path(
-  path: Path,
-  plot_path: Path,
-  samples: Record,
-  input: cli.FileOrDash,
-  redirected: io.File?,
-) {
-  // A record that's already rotated starts as the last run's file does. If it was piped in, only
-  // its samples tell them apart.
-  is_record = would_overwrite(path, input, redirected)
-    or (samples.is_rotated and is_piped(input, redirected) and holds_record(path, samples))
-  if is_record {
+// Refuses to put the rotated record in place of anything but an earlier one that can't be the
+// record.
+fn check_rotated_path(path: Path, plot_path: Path, input: cli.FileOrDash, redirected: io.File?) {
+  if would_overwrite(path, input, redirected) {
     fail Failure.bad_input("--rotated would overwrite the record")
   }
 
@@ -170,6 +161,13 @@ fn check_rotated_path(
 
   if must_keep(path, "{record.rotated_comment}\n") {
     fail Failure.bad_input("--rotated would overwrite a file that isn't a rotated record")
+  }
+
+  // A record may be cut or edited on its way in, so its samples don't tell which file it's from.
+  if holds_anything(path) and not is_named(input) {
+    fail Failure.bad_input(
+      "--rotated would overwrite the record, if it was piped in from that file"
+    )
   }
 }
 
@@ -258,7 +256,7 @@ fn run(options: Options) {
   if options.rotated is some(file) {
     check_plot_path(plot_path)  // A run that's refused saves neither file.
     {
-      check_rotated_path(file.path(), plot_path, samples, options.record, redirected)
+      check_rotated_path(file.path(), plot_path, options.record, redirected)
       rotated = rotated_file.prepare(samples, options.settings(), found.direction) catch e {
         fail Failure.write_failed("the rotated record wouldn't read back: {e.message}")
       }

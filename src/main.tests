@@ -822,6 +822,7 @@ test "a refused run leaves the last rotated record" with scenarios {
 }
 
 const is_the_record = "--rotated would overwrite the record"
+const may_be_the_record = "--rotated would overwrite the record, if it was piped in from that file"
 const not_rotated = "--rotated would overwrite a file that isn't a rotated record"
 
 test "--rotated doesn't overwrite the record, even one that it saved" with scenarios {
@@ -848,8 +849,11 @@ test "--rotated replaces a file only if it's empty or its first line is the comm
   with_tool(() => {
     write_file("z", older)
     options = "--pick 2 --after 3 --min-samples 4 {upright}"
-    outcome = run_command("- {options} --rotated z", input: weak_onset)
-    if is_replaced {
+    source = each("weak", "-")
+    outcome = run_command("{source} {options} --rotated z", input: weak_onset)
+    if source == "-" and older == rotated_comment {
+      expect outcome == failure(2, may_be_the_record) and read_file("z") == older
+    } else if is_replaced {
       expect outcome.exit_code == 0 and read_file("z") == "{rotated_comment}{weak_onset}\n"
     } else {
       expect outcome == failure(2, not_rotated) and read_file("z") == older
@@ -893,24 +897,27 @@ test "a rotated record that's piped in isn't overwritten either" with scenarios 
   with_tool(() => {
     write_file("z", contents)
     expect run_command("- --pick 2 --tilt 5 --azimuth 9 --rotated z", input: contents)
-      == failure(2, is_the_record)
+      == failure(2, may_be_the_record)
     expect read_file("z") == contents
   })
 }
 
-test "but the last run's file is replaced, if it can't be the record" with scenarios {
+test "the last run's file is replaced only if the record is named" with scenarios {
   // With a first azimuth of 0, that file has just the record's samples.
-  (source, start, first_azimuth) =
-    each(("-", "", 0), ("r.txt", rotated_comment, 0), ("-", rotated_comment, 40))
-  input = "{start}{Quake {}.file()}"
+  (source, first_azimuth) = (each("r.txt", "-"), each(0, 40))
+  input = Quake {}.file()
   with_tool(() => {
     write_file("r.txt", input)
-    for azimuth in [first_azimuth, 90] {
-      command = "{source} --pick 2 --tilt 0 --azimuth {azimuth} --rotated z"
-      expect run_command(command, input: input).exit_code == 0
+    command = "{source} --pick 2 --tilt 0 --rotated z"
+    expect run_command("{command} --azimuth {first_azimuth}", input: input).exit_code == 0
+    older = read_file("z")
+    outcome = run_command("{command} --azimuth 90", input: input)
+    if source == "-" {
+      expect outcome == failure(2, may_be_the_record) and read_file("z") == older
+    } else {
+      expect outcome.exit_code == 0
+      expect run_upright("z --pick 2").stdout.starts_with("back azimuth: 1473 tenths")
     }
-
-    expect run_upright("z --pick 2").stdout.starts_with("back azimuth: 1473 tenths")
   })
 }
 
