@@ -999,3 +999,14 @@ test "a rotated record isn't overwritten when only a part of it is piped in" wit
     expect run_upright("zne.txt --pick 1") == upright_quake_report("567 tenths of a degree (56.7°)")
   })
 }
+
+test "a rotated record isn't rotated twice, unless its comment is deleted" with scenarios {
+  with_tool(() => {
+    write_file("zne.txt", "{rotated_comment}{upright_quake}")
+    outcome = run_command("zne.txt --pick 1 --tilt 12 --azimuth 140")
+    expect outcome.exit_code == 2 and outcome.stdout == ""
+    expect outcome.stderr.contains("already rotated")
+    expect run_command("- --pick 1 --tilt 0 --azimuth 5 --rotated turned.txt", input: upright_quake)
+      == upright_quake_report("617 tenths of a degree (61.7°)")
+  })
+}
