@@ -228,6 +228,11 @@ fn run(options: Options) {
       and identical(settings, options.settings())
   }
 
+  // No record is turned a second time.
+  claim before locate(analyzed, _) {
+    if analyzed.is_rotated { options.tilt == 0.0 and options.azimuth == 0.0 }
+  }
+
   claim before rotated_file.prepare(original, settings, answer) {
     any locate(analyzed, used) returned found {
       identical(original, analyzed) and identical(settings, used) and answer == found.direction

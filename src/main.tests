@@ -1010,3 +1010,41 @@ test "a rotated record isn't rotated twice, unless its comment is deleted" with 
       == upright_quake_report("617 tenths of a degree (61.7°)")
   })
 }
+
+test "a rotated record gives its own answer, or is refused ahead of its pick and window" (
+  azimuth: Bearing,
+  tilt: Lean,
+  toward: Bearing,
+) with scenarios {
+  (lean, turn) = (each(0, tilt), each(0.0, F64(azimuth) / 10.0))
+  sensor = "--tilt {lean} --azimuth {turn} --tilt-toward {F64(toward) / 10.0}"
+  input = "{rotated_comment}{upright_quake}"
+  with_tool(() => {
+    write_file("r.txt", input)
+    if lean == 0 and turn == 0.0 {
+      expect run_command("r.txt --pick 1 {sensor}")
+        == upright_quake_report("567 tenths of a degree (56.7°)")
+      return
+    }
+
+    for request in ["r.txt --pick 1", "- --pick 1", "r.txt --pick 9", "- --pick 1 --after 0"] {
+      expect run_command("{request} {sensor} --rotated z", input: input)
+        == failure(2, "the record is already rotated, so --tilt and --azimuth have to be 0")
+    }
+
+    expect read_file("z") is none and read_file("particle-motion.svg") is none
+  })
+}
+
+test "the comment counts as the first line only, however that ends" with scenarios {
+  (start, exit_code) = each(
+    (rotated_comment.replace("\n", "\r\n"), 2),
+    ("\u{feff}{rotated_comment}", 2),
+    ("\n{rotated_comment}", 0),
+    (rotated_comment.replace("\n", " By hand.\n"), 0),
+  )
+  with_tool(() => {
+    outcome = run_command("- --pick 1 --tilt 0 --azimuth 360", input: "{start}{upright_quake}")
+    expect outcome.exit_code == exit_code
+  })
+}
