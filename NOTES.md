@@ -28,6 +28,7 @@ None.
     and a refused record, pick or window saves none.
 14. However my record reaches the command, it's never overwritten. If it comes from standard input or
     a pipe, `--rotated` replaces no file that holds anything.
+15. A rotated record isn't rotated twice. It's refused unless `--tilt` and `--azimuth` are both 0.
 
 ## Other rules
 - The pick and each length of time go to the nearest sample, and the window includes both its ends.
@@ -69,7 +70,8 @@ None.
 - The answer in rule 12 is the back azimuth, or the candidates and their reason, and the incidence. With
   a filter, the report's other numbers may differ by rounding.
 - A rotated record is a file whose first line is exactly `# Rotated to vertical, north and east.`
-- Standard input counts as that by any name, such as /dev/stdin, and even if it's a file, as with `<`.
+- For a rotated record, an azimuth of 360 isn't 0, and `--tilt-toward` doesn't matter.
+- In rule 14, standard input counts by any name, such as /dev/stdin, and even if it's a file, as with `<`.
   A here-string on another descriptor counts as a pipe.
 - The rotated record is saved before the plots. If it can't be, the plots aren't written either.
   If only the plots can't be, it stays saved.

@@ -80,6 +80,9 @@ Your own comments aren't copied. The samples keep their offset and aren't filter
 corners on the file. Read back with `--tilt 0 --azimuth 0` and the same pick, window and filter, it gives
 the same answer. A day at 100 samples a second takes about 3 s and 490 MB of disk.
 
+With any other tilt or azimuth, a record whose first line is that comment is refused as already rotated.
+To turn it on purpose, delete that line.
+
 Running again replaces the file, as it does any that's empty or starts with that comment's line. Any
 other is left as it was, and so is the record itself, even if an earlier run saved it. If the record
 comes from standard input or a pipe, it could be from any file, so only an empty one is replaced. The
@@ -136,9 +139,9 @@ command's own plots. Any other is left as it was, whatever its name, and no repo
 
 It exits with 0 for an answer or two candidates, 1 if it refuses the pick, the window or its motion, 2
 for a bad option, corner or record, or if the plots or `--rotated` would overwrite a file that they
-mustn't, and 3 if it can't write its output. If a file isn't saved, no report is printed. A bad
-corner is reported ahead of a refused pick or window, and a refused record or window ahead of a file
-that doesn't start with `<svg`, or any trouble with `--rotated`.
+mustn't, and 3 if it can't write its output. If a file isn't saved, no report is printed. A bad corner,
+or a record that's already rotated, is reported ahead of a refused pick or window, and a refused record
+or window ahead of a file that doesn't start with `<svg`, or any trouble with `--rotated`.
 
 ## What's proved and what's tested
 
@@ -165,6 +168,7 @@ Proved, of any run that doesn't panic:
 - **`--rotated`** rotates each of the record's samples once, in order, and keeps the rate. A run that
   succeeds has saved a file to that name. That the file holds those samples, with none missing and no
   digit lost, is only tested.
+- **A record that was read as already rotated** is analyzed only with a tilt and an azimuth of 0.
 - **At most two files are written,** the plots and any `--rotated` one, and only after the analysis has
   succeeded. An ordinary file is replaced only if it was found to be empty, or to start with `<svg` (for
   the plots) or the comment's line (for `--rotated`). If the record is `-`, then `--rotated` replaces

@@ -257,6 +257,10 @@ fn run(options: Options) {
   }
 
   samples = read_record(options.record, redirected) catch e { fail Failure.bad_input("{e}") }
+  if samples.is_rotated and not (options.tilt == 0.0 and options.azimuth == 0.0) {
+    fail Failure.bad_input("the record is already rotated, so --tilt and --azimuth have to be 0")
+  }
+
   found = locate(samples, options.settings())
   if options.rotated is some(file) {
     check_plot_path(plot_path)  // A run that's refused saves neither file.

@@ -826,11 +826,11 @@ const may_be_the_record = "--rotated would overwrite the record, if it was piped
 const not_rotated = "--rotated would overwrite a file that isn't a rotated record"
 
 test "--rotated doesn't overwrite the record, even one that it saved" with scenarios {
-  contents = "{each("", rotated_comment)}{Quake {}.file()}"
+  (start, sensor) = each(("", "--tilt 5 --azimuth 9"), (rotated_comment, upright))
+  contents = "{start}{Quake {}.file()}"
   with_tool(() => {
     write_file("r.txt", contents)
-    expect run_command("r.txt --pick 2 --tilt 5 --azimuth 9 --rotated ./r.txt")
-      == failure(2, is_the_record)
+    expect run_command("r.txt --pick 2 {sensor} --rotated ./r.txt") == failure(2, is_the_record)
     expect read_file("r.txt") == contents and read_file("particle-motion.svg") is none
   })
 }
@@ -896,7 +896,7 @@ test "a rotated record that's piped in isn't overwritten either" with scenarios 
   contents = "{rotated_comment}{Quake {}.file()}"
   with_tool(() => {
     write_file("z", contents)
-    expect run_command("- --pick 2 --tilt 5 --azimuth 9 --rotated z", input: contents)
+    expect run_command("- --pick 2 {upright} --rotated z", input: contents)
       == failure(2, may_be_the_record)
     expect read_file("z") == contents
   })

@@ -26,9 +26,11 @@ cmp quake.txt "$project/examples/quake.txt"
 
 # So does one that was itself saved that way.
 cp zne.txt copy.txt
-expect_exit 2 "$PROGRAM" - $request --rotated zne.txt < zne.txt
+upright='--pick 2 --tilt 0 --azimuth 0'
+expect_exit 2 "$PROGRAM" - $upright --rotated zne.txt < zne.txt
+expect_text err 'would overwrite the record'
 for input in - /dev/stdin; do
-  cat zne.txt | expect_exit 2 "$PROGRAM" $input $request --rotated zne.txt
+  cat zne.txt | expect_exit 2 "$PROGRAM" $input $upright --rotated zne.txt
   expect_text err 'would overwrite the record'
 done
 cmp zne.txt copy.txt
