@@ -1048,3 +1048,15 @@ test "the comment counts as the first line only, however that ends" with scenari
     expect outcome.exit_code == exit_code
   })
 }
+
+test "a filter finds no bearing in a gap" with scenarios {
+  (start, zeros, request) = each(
+    (records.before_slow_gap, 1000, "--pick 48 --highpass 0.1"),
+    (records.before_fast_gap, 5000, "--pick 49 --lowpass 40"),
+  )
+  with_tool(() => {
+    expect run_on(start + ", 0 0 0".repeat(zeros), "{request} --tilt 12 --azimuth 140")
+      == failure(1, "the ground doesn't move in the window")
+    expect read_file("particle-motion.svg") is none
+  })
+}

@@ -138,3 +138,27 @@ pub const upright_quake = """
   -180 58 88, -159 56 82, -94 36 50, -6 1 9, 79 -31 -33, 128 -39 -72, 99 -27 -57, 64 -18 -31
   9 1 3, -49 19 40, -82 20 46, -76 25 32, -35 14 25, -3 0 -11, 38 -9 -17
   """
+
+// What comes before a gap, at 20 samples a second and with an offset.
+pub const before_slow_gap = """
+  rate 20
+  3997 -2502 1199, 4006 -2500 1206, 3996 -2503 1202, 4003 -2499 1194, 4002 -2507 1196
+  3998 -2499 1205, 3993 -2500 1198, 3989 -2500 1203, 3997 -2494 1196, 4003 -2492 1205
+  3994 -2507 1196, 3999 -2502 1204, 4000 -2492 1192, 4000 -2502 1198, 4002 -2497 1193
+  3986 -2497 1205, 4006 -2495 1199, 4006 -2497 1199, 3998 -2501 1195, 4005 -2508 1201
+  4008 -2498 1195, 4502 -2655 1525, 4508 -2645 1526, 4142 -2534 1292, 3778 -2438 1054
+  3677 -2404 1000, 3843 -2451 1095, 4078 -2523 1248, 4185 -2563 1325, 4130 -2537 1282
+  4000 -2489 1195, 3889 -2476 1136, 3904 -2471 1138, 3971 -2485 1186, 4050 -2505 1219
+  4054 -2518 1234, 4038 -2504 1220, 3988 -2489 1200, 3959 -2485 1176, 3973 -2497 1175
+  """
+
+// The same at 100, with no offset.
+pub const before_fast_gap = """
+  rate 100
+  5 -1 2, 6 1 -9, 0 5 -3, 0 5 -5, 5 2 -2, 0 -3 -5, -5 -6 -6, 1 2 1, -1 0 -5, 5 -6 -1, -2 7 -2
+  215 -69 135, 405 -114 252, 538 -160 351, 606 -171 390, 624 -188 412, 576 -177 374, 472 -131 302
+  333 -102 223, 165 -57 98, -3 -5 -2, -148 49 -95, -282 81 -193, -392 116 -252, -439 132 -286
+  -448 128 -288, -414 125 -257, -342 96 -221, -246 73 -167, -123 33 -79, 4 0 -2, 113 -32 76
+  204 -59 137, 289 -81 168, 308 -86 199, 325 -98 206, 285 -91 195, 243 -71 160, 167 -47 119
+  88 -26 61
+  """
