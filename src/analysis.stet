@@ -190,6 +190,14 @@ pub fn analyze(record: Record, settings: Settings) -> Analysis {
     }
   }
 
+  // No answer comes from a window in which the sensor read the same throughout, whatever the
+  // filter.
+  claim if succeeds {
+    any index in result.window.first..result.window.last + 1 {
+      record.readings[index] != record.readings[result.window.first]
+    }
+  }
+
   // The line of motion comes from all of those samples, and no others.
   claim if succeeds {
     identical(result.path, samples(record, settings, result.window.first, result.window.last + 1))

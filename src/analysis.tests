@@ -631,3 +631,21 @@ test "a filter takes off an offset or a drift, and doesn't leave its rounding as
   expect found.first_motion is some(first) and (first.noise_level, first.delay) == (0.0, 4)
   expect found.direction.answer is :chosen(_)
 }
+
+test "with any filter, a window is refused as still just when its readings don't change" (
+  seed: u64,
+  one: Settled,
+  other: Settled,
+  level: (i16, i16, i16),
+) {
+  (high, low) = each_band(one, other)
+  settings = late_pick(lying_sensor, as_corners(high, low))
+  var ground = long_ground(seed)
+  for index in 43..=55 { ground[index] = [Int(level.0), Int(level.1), Int(level.2)] }
+  expect analyze(recorded(ground), settings) fails polarization.NoPolarization.no_motion
+
+  // One count is enough, on any component and at either end.
+  (at, part) = each((43, 0), (49, 1), (55, 2))
+  ground[at][part] += 1
+  _ = analyze(recorded(ground), settings) catch direction.StraightUp(_) { return }
+}
