@@ -29,6 +29,7 @@ None.
 14. However my record reaches the command, it's never overwritten. If it comes from standard input or
     a pipe, `--rotated` replaces no file that holds anything.
 15. A rotated record isn't rotated twice. It's refused unless `--tilt` and `--azimuth` are both 0.
+16. With any filter, a window in which my samples don't change gets no bearing and no candidates.
 
 ## Other rules
 - The pick and each length of time go to the nearest sample, and the window includes both its ends.

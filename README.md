@@ -51,7 +51,8 @@ That prints the following, and the plots show its last line too:
 Each is a four-pole Butterworth filter, with a gain of 1/√2 at its corner. It runs once, forward in
 time, so the arrival isn't smeared into the noise. The line of motion, the noise, the first motion and
 the plots all come from the filtered samples. A corner has to be above 0 and below half the record's
-rate, and the high-pass corner below the low-pass one.
+rate, and the high-pass corner below the low-pass one. A window whose samples are all the same in your
+record, as in a gap, is refused just as it is with no filter.
 
 **How much record you need.** A filter rings when it starts, and takes 3 seconds divided by the lowest
 corner to settle. The window and the noise are clipped to what comes after that, and an earlier pick is
@@ -153,7 +154,8 @@ Proved, of any run that doesn't panic:
   window.
 - **The filter** never looks ahead: changing the values after the window can't turn one answer into
   another. No settling sample is in the window or the noise.
-- **The line of motion** is worked out from the whole window.
+- **The line of motion** is worked out from the whole window. With or without a filter, a window whose
+  samples are all the same in your record gets no back azimuth and no candidates.
 - **The noise level** is the largest vertical motion in the `--noise` seconds just before the pick,
   measured from their mean. **The first motion** is the top of the first swing between the pick and the
   window's end, allowing for the slack. Both allow for rounding.

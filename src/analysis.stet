@@ -77,6 +77,11 @@ fn choose_window(record: Record, settings: Settings) -> Window {
   window.clip(request, record.readings.size)
 }
 
+// This goes by the readings, since a filter rings on long after they've stopped changing.
+fn is_still(record: Record, span: Window) -> Bool {
+  record.readings[span.first..span.last + 1].all(each => each == record.readings[span.first])
+}
+
 // Returns the record's samples from `first` up to `end`, as vertical, north and east.
 fn rotated(record: Record, settings: Settings, first: Int, end: Int) -> List<Motion> {
   claim result.size == end - first
@@ -249,6 +254,7 @@ pub fn analyze(record: Record, settings: Settings) -> Analysis {
 
   settings.corners.check(record.rate)
   span = choose_window(record, settings)
+  if is_still(record, span) { fail polarization.NoPolarization.no_motion }
   path = samples(record, settings, span.first, span.last + 1)
 
   line = polarization.estimate(path)
