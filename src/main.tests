@@ -1060,3 +1060,42 @@ test "a filter finds no bearing in a gap" with scenarios {
     expect read_file("particle-motion.svg") is none
   })
 }
+
+// The same earthquake in meters, with another fill value.
+fn late_quake_in_meters() -> Text {
+  samples = records.late_quake.replace(", ", "\n")
+    .lines()[2..]
+    .map(line => line.words().map(word => "{word}e-10").join(" "))
+  "rate 25\n-12345 -12345 -12345\n" + samples.join("\n")
+}
+
+test "a fill value in the first sample doesn't spoil an earthquake much later" with scenarios {
+  chosen = """
+    back azimuth: 566 tenths of a degree (56.6°)
+    incidence: 318 tenths of a degree (31.8°)
+    first motion: up 285.9 at 25.04 s
+    noise level: 9.69
+    rectilinearity: 1.000
+    window: 24.96 s to 25.52 s, 15 samples
+    filter: high-pass 2 Hz
+
+    """
+  undecided = """
+    back azimuth: not chosen, because the first motion is smaller than the noise
+    candidate: 567 tenths of a degree (56.7°)
+    candidate: 2367 tenths of a degree (236.7°)
+    incidence: 317 tenths of a degree (31.7°)
+    first motion: up 2.492e-10 at 24.8 s
+    noise level: 1.273e-09
+    rectilinearity: 1.000
+    window: 24.68 s to 25.24 s, 15 samples
+    filter: high-pass 2 Hz
+
+    """
+  options = "--tilt 12 --azimuth 140 --highpass 2 {each("", "--rotated z")}"
+  with_tool(() => {
+    expect run_on(records.late_quake, "--pick 25 {options}") == CommandResult { stdout: chosen }
+    expect run_on(late_quake_in_meters(), "--pick 24.72 {options}")
+      == CommandResult { stdout: undecided }
+  })
+}

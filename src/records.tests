@@ -162,3 +162,69 @@ pub const before_fast_gap = """
   204 -59 137, 289 -81 168, 308 -86 199, 325 -98 206, 285 -91 195, 243 -71 160, 167 -47 119
   88 -26 61
   """
+
+// A P wave at 25 s, in a record whose first sample is a fill value.
+pub const late_quake = """
+  rate 25
+  1e20 1e20 1e20, 1 9 -1, 5 -11 -7, -2 9 5, -3 2 -13, -5 7 -7, -5 9 0, 4 8 4, -1 1 -2, 8 -8 0
+  7 -3 -5, -2 4 2, 7 -3 -3, 1 -3 0, 2 7 6, 6 3 -7, 7 -5 6, 2 8 1, -1 -3 -1, -5 -6 -5, 0 -2 1
+  0 5 4, 1 -2 10, -3 0 -5, 3 4 1, -1 -1 -4, -5 1 -1, 3 -13 0, -3 1 4, -2 -4 -8, -1 -1 -3, -2 2 -2
+  7 3 2, 1 -3 0, -1 3 9, -2 5 1, -2 0 4, 3 10 -1, -6 3 2, -2 -8 6, 2 9 -1, -9 4 -2, -1 0 -1
+  1 -4 -3, 6 2 -4, -7 -3 -7, 1 -9 -2, -2 14 4, 1 -8 -7, 2 0 -1, 1 0 5, 0 9 -2, -3 2 1, -4 -4 -6
+  6 2 7, -12 -4 -2, 1 -9 2, 4 1 0, 0 -3 -1, -7 4 3, 0 2 6, -1 -4 -3, -4 -3 4, 3 7 2, -5 -5 -3
+  -3 -1 1, -2 -5 -8, 5 11 2, 3 -4 5, -6 5 3, 1 0 -2, 0 -3 6, 10 -3 -7, 2 10 -2, -3 8 2, 8 0 1
+  4 -1 -1, 3 -6 -1, 1 1 -5, 2 2 0, -4 5 -4, 1 0 -3, 0 1 6, 4 -5 6, 7 -4 7, 10 -4 -2, 3 -5 0
+  4 -1 5, -6 8 -9, -4 6 -1, 10 0 -1, -1 5 -3, -2 -1 -7, -1 4 3, -5 4 2, 0 -6 7, -1 2 -6, 5 3 11
+  -3 -1 11, -7 -2 -1, 3 4 -9, 0 -5 -3, 1 4 7, -5 -3 -2, 1 0 -2, -10 -7 2, 0 -5 -2, 9 -5 -3, -3 7 2
+  0 1 -3, -1 2 -2, -5 1 5, 2 3 -1, -2 5 5, -2 5 4, -1 4 5, -2 1 1, -2 0 -1, 3 -1 1, -1 1 3, -6 3 5
+  -5 1 0, 2 -7 5, 2 -3 -3, -4 4 -2, 2 -1 -1, 3 2 3, -5 -5 8, 7 3 -6, -5 0 -8, 0 0 5, -5 5 -9
+  1 -3 6, 0 -5 -4, 3 -7 10, -2 -12 1, 15 -13 -5, 5 2 -9, -5 -1 6, 0 1 3, 2 11 -7, 1 -3 -9, 1 2 6
+  -1 5 -9, 1 6 6, -2 -9 8, -3 1 -10, 10 -3 2, -2 2 9, 1 -8 -2, -14 -2 3, -6 5 7, 1 2 6, 1 -1 8
+  -2 -2 1, -7 1 3, 7 3 3, -2 5 -4, 13 -2 -1, 2 -4 2, -6 4 2, 1 -4 9, 1 0 4, 3 -7 -8, 9 13 1
+  -3 7 -4, 2 9 -10, 6 -5 -10, -4 -6 4, 7 -2 3, 3 4 1, -6 -5 1, -10 -3 -13, 0 5 5, -1 6 -1
+  -3 -5 -4, 10 2 4, 2 2 6, -3 -3 -2, 3 5 3, -10 -6 4, 2 -5 4, -4 -2 2, -11 -6 -4, 5 -9 11, 4 -1 2
+  5 5 1, -4 1 7, -7 3 9, 4 -3 -1, 5 3 5, 1 2 2, 0 -10 3, -8 2 9, -1 0 1, 2 0 4, -2 5 -1, 0 -5 -1
+  -3 0 9, 0 -7 -1, 2 3 3, 1 1 1, -2 -6 -2, 5 10 2, -5 8 -4, -2 -7 -3, 4 8 -1, 1 7 -2, 4 -1 -4
+  0 4 1, -6 5 6, 5 -3 -3, -6 3 -8, -6 4 3, 6 7 4, -7 2 5, -4 1 4, -8 9 -4, 2 0 -2, 5 4 1, 2 2 -1
+  -2 5 -3, -5 4 -6, 1 -2 -2, -2 -4 -4, -2 -3 -4, 0 -3 -8, -12 -8 -7, 0 -2 -7, 4 -4 7, 4 -7 8
+  4 -4 2, -6 3 -10, 2 -8 0, 5 0 -7, 9 -1 -1, -3 1 -2, -2 0 -5, -5 3 -5, -2 -2 0, -10 4 -4
+  -7 -4 -18, -5 -2 -5, 3 8 1, 1 4 3, 7 2 1, 2 3 -6, 3 -9 -4, -2 4 4, 7 8 1, 5 -1 2, 5 -14 -3
+  9 1 -1, -5 0 3, 4 0 -1, -10 -3 0, 0 3 -4, -4 1 -5, -5 -3 -1, 5 5 6, -7 -5 6, 7 -7 6, 6 -8 3
+  3 1 1, -7 5 -1, 6 -1 -1, 4 -2 -1, 5 7 -3, -6 4 -2, -4 -7 0, 0 10 5, 5 3 5, 3 -1 1, 8 -5 2
+  4 -8 6, -3 3 6, 2 5 5, -1 -2 5, -6 3 1, -3 -2 0, 6 10 1, 1 -4 2, 5 -7 -9, 18 8 -4, -2 1 0
+  6 -4 -3, -1 3 -5, -1 5 -1, 4 -7 0, -9 -8 2, -2 3 -7, 4 -1 2, 1 12 1, 0 -6 5, -1 -2 -5, 3 3 10
+  -4 1 -10, -3 3 -4, 0 -3 4, 1 1 -6, -2 0 -5, -7 1 0, 1 -3 12, 1 7 8, 1 3 -1, -2 4 5, -2 -3 6
+  0 7 -5, -5 2 -1, 4 5 -1, 8 2 1, 3 -2 0, 9 2 1, -4 -5 2, -4 -3 2, 8 8 -8, 3 5 9, -7 3 -2, 6 -2 -6
+  -2 3 3, -5 7 7, -7 -4 -1, 9 0 3, -6 6 0, -5 -2 -6, -2 4 2, -1 0 -5, -5 -2 2, 2 8 0, -2 2 -1
+  4 9 1, 0 -2 4, 2 -6 2, -3 1 0, -4 5 -6, -6 -4 0, 1 8 2, -4 -1 5, -3 2 -4, 3 5 11, 3 -7 -7
+  -7 6 3, -6 5 2, -2 -9 0, 3 -1 5, 8 -7 1, -4 0 -3, 3 2 -2, -6 3 6, 0 3 -5, 2 -1 -6, 6 -3 2
+  2 -2 -5, 10 -1 0, -5 -1 -7, -3 -3 -1, -2 -9 -2, -3 0 -6, 0 -4 -12, -1 1 2, 3 -7 3, 4 -6 -2
+  -1 11 8, 1 -1 -9, -6 5 0, 0 2 6, -7 -5 6, -1 7 7, -9 -9 0, -2 6 5, -8 0 -2, 0 4 2, 1 -1 0
+  -1 0 2, 2 -5 -2, -6 7 1, -2 -2 5, 2 -5 -4, -7 6 -5, 6 -2 5, 7 -9 6, -13 -1 -2, -3 5 2, -5 2 1
+  0 -5 7, 2 2 -4, -3 -8 12, 1 6 -5, -7 -8 11, 0 0 -7, -3 -4 2, 10 3 2, 0 -6 8, -6 -2 -3, -4 -6 -4
+  0 0 -10, -8 6 1, -3 6 1, -4 -1 2, 4 6 -2, -3 -6 7, -9 -7 -3, 3 2 0, -3 5 -3, 7 0 3, -4 -1 3
+  -8 4 -7, 0 3 5, 4 -5 -2, 0 4 -1, 8 2 4, 5 2 -1, 0 -1 -5, 6 -6 -8, 0 0 6, 5 -3 -1, 1 4 2, -7 5 0
+  -5 -5 -2, -2 4 -4, 6 -1 -1, -2 -3 -7, -3 0 16, 1 -4 1, -2 -5 5, 0 3 6, 10 2 4, 1 -2 -12
+  -2 -10 -8, 0 3 2, -3 -2 -3, -1 -6 -11, -5 1 -6, 2 -9 7, -2 -11 -9, -4 1 -4, -1 -7 4, -5 8 5
+  11 1 12, -2 -3 11, -5 1 11, -4 -1 1, 4 -3 6, -8 -2 -6, -3 0 9, 0 6 2, 5 -1 11, -9 1 8, -5 4 2
+  -9 3 1, -3 1 -5, -7 -1 9, -5 5 -3, 1 -3 2, -4 1 0, 5 4 -6, 0 0 -17, 2 -11 4, 0 0 -1, -6 3 -10
+  -1 -1 -3, -7 2 -4, -5 5 1, -3 -3 -1, 2 -9 0, -2 5 7, -4 2 3, 2 -2 -4, 8 -1 -8, 4 6 7, -2 5 2
+  7 -2 -4, 9 10 -4, -4 2 2, 0 11 3, 2 -4 1, -1 -2 -3, -1 0 -4, -6 1 -2, 1 5 -3, 5 7 -12, -1 6 12
+  -2 -6 -6, -11 5 -6, 8 -3 5, -5 -9 0, 3 -9 -3, 9 2 -5, 3 -2 3, -1 0 -1, -1 -2 -2, -2 2 0, 7 -3 -2
+  -7 1 0, -4 -1 0, -6 6 1, 7 5 -9, 2 -4 -8, -5 4 2, 6 3 0, 0 5 -1, 5 -4 -12, -1 5 -3, -4 0 -6
+  2 0 5, -4 -2 -5, -3 3 -8, -6 7 6, 3 3 3, -2 3 -3, -1 5 -4, -2 -4 2, 6 3 3, -3 9 0, 1 -6 2
+  3 -2 -4, -1 -5 -9, -11 -9 3, 5 3 0, 4 3 1, 5 0 -2, 1 3 0, -5 -11 0, -2 0 -6, -3 -1 3, 1 -12 8
+  -1 6 11, -1 -2 -2, 6 4 5, -1 1 2, 0 -11 3, -2 9 7, 7 6 0, 3 -3 -4, 3 8 -2, -4 3 4, -6 -5 -6
+  -5 7 -1, -2 -6 7, 8 -7 0, 0 10 0, 9 -2 1, -5 -6 10, -14 8 -6, 2 -2 11, 2 3 5, -1 6 -4, -8 7 -1
+  2 -3 -5, 5 11 -2, -1 -2 7, 0 13 -1, 4 -4 6, -13 -8 -1, -10 -8 -7, -3 4 5, -5 11 -1, 3 -3 -1
+  1 2 7, -4 0 4, 3 0 -2, 0 0 -2, -7 6 1, 7 -1 2, 1 -5 -3, -12 0 -5, 1 3 5, 4 4 -6, 2 0 -3, 7 -6 -9
+  -10 5 9, -1 5 8, 0 -3 1, 0 -12 -9, -6 4 -1, 3 3 -3, 1 2 4, 0 -5 4, -1 0 5, 3 -1 2, -2 4 5
+  4 -3 -1, 2 4 7, 3 11 -6, 2 -4 5, -13 2 -13, -2 1 2, 6 -2 -4, 2 3 1, -11 1 0, -2 -4 -2, 1 2 2
+  6 1 5, 7 2 -10, -6 -2 3, 2 8 -9, 4 8 -1, 1 -1 0, -7 -5 -11, -2 -3 -3, -3 -6 4, -2 -6 5, -1 0 4
+  4 -1 1, -7 -2 8, -6 0 1, 4 0 2, 4 -5 0, 1 -1 -6, 2 9 -3, 0 -4 8, -2 -1 -2, -3 5 -1, -6 -5 0
+  -1 -2 4, -1 5 1, 0 -1 9, 5 3 3, -1 0 1, -1 -1 3, 3 -8 2, -8 -1 1, 0 -2 -7, -3 0 5, 0 -1 3
+  6 -5 4, 545 -161 341, 509 -147 337, 63 -13 49, -339 90 -214, -361 108 -233, -80 16 -59
+  195 -54 132, 250 -76 153, 80 -27 55, -119 27 -68, -169 48 -107, -69 30 -42, 61 -21 39
+  109 -41 68, 62 -15 43, -24 7 -28, -72 29 -59, -51 10 -32, 9 -11 8, 57 -19 31, 38 -16 26, 2 4 0
+  -30 9 -20, -27 0 -23
+  """
