@@ -2,6 +2,8 @@ import random
 import ./butterworth
 import ./quakes { Quake }
 import ./record { Reading }
+import ./report
+import ./rotated_file
 
 type Bearing = Int where 0 <= it < 3600
 type Slope = Int where 1 <= it < 900
@@ -648,4 +650,41 @@ test "with any filter, a window is refused as still just when its readings don't
   (at, part) = each((43, 0), (49, 1), (55, 2))
   ground[at][part] += 1
   _ = analyze(recorded(ground), settings) catch direction.StraightUp(_) { return }
+}
+
+// At these corners, 5,000 samples take ringing down by a factor of more than 1e340.
+type Damped = Int where 6 <= it <= 34
+type Magnitude = Int where -20 <= it <= 299
+type FillLength = Int where 1 <= it <= 100
+
+test "once its ringing has died away, a fill of any size leaves the report as it would have been" (
+  seed: u64,
+  one: Damped,
+  other: Damped,
+  magnitude: Magnitude,
+  length: FillLength,
+  is_filled: (Bool, Bool, Bool),
+  is_in_meters: Bool,
+  azimuth: Bearing,
+  tilt: Lean,
+) {
+  (high, low) = each_band(one, other)
+  orientation = Orientation(degrees(azimuth), degrees(tilt), degrees(azimuth))
+  settings = Settings { ..late_pick(orientation, as_corners(high, low)), pick: 1286.25 }
+  ground = List.filled(86, long_ground(seed)).flat_map(each => copy each)
+  unit = if is_in_meters { 1e-10 } else { 1.0 }
+  ordinary = recorded_by(ground, degrees(azimuth), degrees(tilt), unit)
+  expected = analyze(ordinary, settings) catch direction.StraightUp(_) { return }
+
+  fill = -1.2345 * 10.0.powi(magnitude)
+  var padded = ordinary
+  for edit reading in padded.readings[..length] {
+    if is_filled.0 { reading.z = fill }
+    if is_filled.1 { reading.h1 = fill }
+    if is_filled.2 { reading.h2 = fill }
+  }
+
+  found = analyze(padded, settings)
+  expect report.text(found) == report.text(expected)
+  _ = rotated_file.prepare(padded, settings, found.direction)
 }
