@@ -30,6 +30,8 @@ None.
     a pipe, `--rotated` replaces no file that holds anything.
 15. A rotated record isn't rotated twice. It's refused unless `--tilt` and `--azimuth` are both 0.
 16. With any filter, a window in which my samples don't change gets no bearing and no candidates.
+17. Once a filter's ringing from fill values has died away, I get the report that ordinary samples in
+    their place would give, with or without `--rotated`.
 
 ## Other rules
 - The pick and each length of time go to the nearest sample, and the window includes both its ends.
@@ -45,7 +47,7 @@ None.
 - A first motion exactly as large as the noise isn't smaller than it, so it can choose.
 - In measuring the noise and the first motion, a difference of up to 1e-13 of the largest sample in the
   noise, or in the window from the pick on, is rounding and doesn't count. With a filter, so is 1e-13
-  of how far those samples were from the record's first before filtering, and 1e-13 of their size as
+  of how far those samples were from the first of them before filtering, and 1e-13 of their size as
   they were read, unless they're whole counts.
 - Neither candidate is chosen if, on the map, the first motion puts the source on the other side
   from the line's lower end, by more than the noise level.

@@ -58,7 +58,8 @@ record, as in a gap, is refused just as it is with no filter.
 corner to settle. The window and the noise are clipped to what comes after that, and an earlier pick is
 refused. So before the pick, allow the settling time plus `--noise`, or plus `--before` if that's
 longer. With the defaults that's 5 s for `--highpass 1`, and 32 s for `--highpass 0.1`. With fewer than
-two settled samples before the pick, neither candidate is chosen.
+two settled samples before the pick, neither candidate is chosen. A fill value such as 1e20 rings for
+longer, but once that has died away it leaves no trace in the report.
 
 **Slack.** A low-pass makes the arrival rise slowly, so half a period of its corner is added to
 `--pick-slack`. At 50 samples a second, `--lowpass 5` turns the default of 2 into 7.
@@ -191,7 +192,8 @@ The proved rules rely on these jobs, which are only tested:
   pipe, or that both outputs are one file.
 
 These are only tested too:
-- That the answer points at the earthquake however the sensor lies, and that an offset doesn't change it.
+- That the answer points at the earthquake however the sensor lies, and that neither an offset nor a
+  fill value that has stopped ringing changes it.
 - The plots, the wording of the reasons, the report's other lines and the exit codes.
 - That `--rotated` changes neither the report nor the plots.
 

@@ -92,39 +92,56 @@ fn rotated(record: Record, settings: Settings, first: Int, end: Int) -> List<Mot
   record.readings[first..end].map(each => settings.orientation.to_ground(each))
 }
 
-// The filter once it's been fed each of these readings, in order.
-spec fn filter_after(history: [Reading], rate: Rate, settings: Settings) -> Filter {
-  latest = history.last() else return Filter(settings.corners, rate)
-  filter_after(history[..history.size - 1], rate, settings)
-    .fed(settings.orientation.to_ground(latest - history[0]))
+// The filter once it's been fed `held` forever, and then each of these readings in order. All are
+// measured from `origin`.
+spec fn filter_after(
+  held: Reading,
+  history: [Reading],
+  origin: Reading,
+  rate: Rate,
+  settings: Settings,
+) -> Filter {
+  latest = history.last()
+    else return Filter(settings.corners, rate, settings.orientation.to_ground(held - origin))
+  filter_after(held, history[..history.size - 1], origin, rate, settings)
+    .fed(settings.orientation.to_ground(latest - origin))
 }
 
-// Returns the same samples, filtered. Each is measured from the record's first, so that the filter
-// can start at rest as if that one had held forever. This takes off any offset before it can add to
-// the rounding, and no result depends on an offset.
+// Returns the same samples, filtered as if the record's first had held forever. Each is measured
+// from the one at `first`, which takes off any offset before it can add to the rounding. A reading
+// from further back wouldn't do, since it may be a fill value that would round these away.
 fn filtered(record: Record, settings: Settings, first: Int, end: Int) -> List<Motion> {
-  require 0 <= first <= end
+  require 0 <= first < end
 
   // Each comes from that reading and all the earlier ones, and from no later one.
   claim result.size == end - first
   claim every offset, sample in result {
     history = record.readings[..first + offset + 1]
-    identical(sample, filter_after(history, record.rate, settings).output)
+    identical(
+      sample,
+      filter_after(history[0], history, history[first], record.rate, settings).output,
+    )
   }
 
-  var running = Filter(settings.corners, record.rate), kept = List<Motion>()
+  (held, origin) = (record.readings[0], record.readings[first])
+  var running = Filter(settings.corners, record.rate, settings.orientation.to_ground(held - origin))
+  var kept = List<Motion>()
   for index, reading in record.readings[..end] {
-    invariant identical(running, filter_after(record.readings[..index], record.rate, settings))
+    invariant identical(
+      running,
+      filter_after(held, record.readings[..index], origin, record.rate, settings),
+    )
     invariant kept.size == max(index - first, 0)
 
-    running = running.fed(settings.orientation.to_ground(reading - record.readings[0]))
+    running = running.fed(settings.orientation.to_ground(reading - origin))
     if index >= first { kept.push(running.output) }
   }
 
   kept
 }
 
-// Returns the samples from `first` up to `end`, as they're analyzed.
+// Returns the samples from `first` up to `end`, as they're analyzed. With a low-pass alone, two
+// stretches that start apart differ by an offset, so don't compare one's samples with the other's.
 fn samples(record: Record, settings: Settings, first: Int, end: Int) -> List<Motion> {
   if settings.corners.is_empty() {
     rotated(record, settings, first, end)
@@ -136,24 +153,24 @@ fn samples(record: Record, settings: Settings, first: Int, end: Int) -> List<Mot
 // A filter can take off nearly all of a reading, but not its rounding error. So this returns the
 // size of the largest number that was rounded on its way into the filter, or 0 if there's no
 // filter. Whole counts are read exactly, so their offset doesn't count.
-fn unfiltered_size(readings: [Reading], origin: Reading, corners: Corners) -> F64 {
+fn unfiltered_size(readings: [Reading], corners: Corners) -> F64 {
   if corners.is_empty() { return 0.0 }
   var largest = 0.0
   for reading in readings {
-    largest = max(largest, (reading - origin).length())
+    largest = max(largest, (reading - readings[0]).length())
     if not reading.is_whole() { largest = max(largest, reading.length()) }
   }
 
   largest
 }
 
-// Measures the noise and the first motion. `path` is the window's samples.
-fn measure_onset(record: Record, settings: Settings, span: Window, path: [Motion]) -> FirstMotion? {
+// Measures the noise and the first motion, from one stretch of samples that holds both.
+fn measure_onset(record: Record, settings: Settings, span: Window) -> FirstMotion? {
   start = max(span.pick - sample_count(record, settings.noise), settling(record, settings.corners))
-  noise = samples(record, settings, start, span.pick)
-  readings = record.readings[start..span.last + 1]
-  size = unfiltered_size(readings, record.readings[0], settings.corners)
-  first_motion.measure(noise, path[span.pick - span.first..], slack(record, settings), size)
+  stretch = samples(record, settings, start, span.last + 1)
+  (noise, arrival) = (stretch[..span.pick - start], stretch[span.pick - start..])
+  size = unfiltered_size(record.readings[start..span.last + 1], settings.corners)
+  first_motion.measure(noise, arrival, slack(record, settings), size)
 }
 
 // Whether the pick is in the record and past the settling samples, with enough of the samples that
@@ -216,27 +233,28 @@ pub fn analyze(record: Record, settings: Settings) -> Analysis {
   claim if succeeds {
     pick = result.window.pick
     length = min(sample_count(record, settings.noise), pick - settling(record, settings.corners))
+    stretch = samples(record, settings, pick - length, result.window.last + 1)
     match result.first_motion {
-      some(first) =>
-        length >= 2 and first.has_level_of(samples(record, settings, pick - length, pick))
+      some(first) => length >= 2 and first.has_level_of(stretch[..length])
       none => length < 2
     }
   }
 
   // The first motion is the first swing from the pick to the window's end.
   claim if succeeds and result.first_motion is some(first) {
-    arrival = result.path[result.window.pick - result.window.first..]
-    first.is_first_swing_of(arrival, slack(record, settings))
+    pick = result.window.pick
+    length = min(sample_count(record, settings.noise), pick - settling(record, settings.corners))
+    stretch = samples(record, settings, pick - length, result.window.last + 1)
+    first.is_first_swing_of(stretch[length..], slack(record, settings))
   }
 
   // What those two allow for rounding comes from the same samples.
   claim if succeeds and result.first_motion is some(first) {
     pick = result.window.pick
     length = min(sample_count(record, settings.noise), pick - settling(record, settings.corners))
-    arrival = result.path[pick - result.window.first..]
-    readings = record.readings[pick - length..result.window.last + 1]
-    size = unfiltered_size(readings, record.readings[0], settings.corners)
-    first.has_blur_of(samples(record, settings, pick - length, pick), arrival, size)
+    stretch = samples(record, settings, pick - length, result.window.last + 1)
+    size = unfiltered_size(record.readings[pick - length..result.window.last + 1], settings.corners)
+    first.has_blur_of(stretch[..length], stretch[length..], size)
   }
 
   // No back azimuth is chosen unless the noise was measured, and the first motion isn't below it.
@@ -255,10 +273,10 @@ pub fn analyze(record: Record, settings: Settings) -> Analysis {
   settings.corners.check(record.rate)
   span = choose_window(record, settings)
   if is_still(record, span) { fail polarization.NoPolarization.no_motion }
-  path = samples(record, settings, span.first, span.last + 1)
 
+  onset = measure_onset(record, settings, span)  // Its samples are freed before the path is made.
+  path = samples(record, settings, span.first, span.last + 1)
   line = polarization.estimate(path)
-  onset = measure_onset(record, settings, span, path)
   Analysis {
     rate: record.rate,
     corners: settings.corners,
@@ -272,7 +290,7 @@ pub fn analyze(record: Record, settings: Settings) -> Analysis {
 
 proof fn same_samples(one: Record, other: Record, settings: Settings, first: Int, end: Int) {
   require identical(one.rate, other.rate)
-  require 0 <= first <= end <= min(one.readings.size, other.readings.size)
+  require 0 <= first < end <= min(one.readings.size, other.readings.size)
   require identical(one.readings[..end], other.readings[..end])
 
   claim if samples(one, settings, first, end) returns a
@@ -281,20 +299,19 @@ proof fn same_samples(one: Record, other: Record, settings: Settings, first: Int
   }
 }
 
-proof fn same_onset(one: Record, other: Record, settings: Settings, span: Window, path: [Motion]) {
+proof fn same_onset(one: Record, other: Record, settings: Settings, span: Window) {
   require identical(one.rate, other.rate) and one.readings.size == other.readings.size
   require settling(one, settings.corners) <= span.pick and span.last < one.readings.size
   require identical(one.readings[..span.last + 1], other.readings[..span.last + 1])
 
-  claim if measure_onset(one, settings, span, path) returns a
-      and measure_onset(other, settings, span, path) returns b {
+  claim if measure_onset(one, settings, span) returns a
+      and measure_onset(other, settings, span) returns b {
     identical(a, b)
   }
 
   start = max(span.pick - sample_count(one, settings.noise), settling(one, settings.corners))
-  same_samples(one, other, settings, start, span.pick)
+  same_samples(one, other, settings, start, span.last + 1)
   prove identical(one.readings[start..span.last + 1], other.readings[start..span.last + 1])
-  prove identical(one.readings[0], other.readings[0])
 }
 
 // No change to the samples that follow the window can change the answer, with or without a filter.
@@ -313,7 +330,7 @@ pub proof fn never_looks_ahead(one: Record, other: Record, settings: Settings) {
       prove a.window == b.window
       same_samples(one, other, settings, a.window.first, end)
       prove identical(a.path, b.path)
-      same_onset(one, other, settings, a.window, a.path)
+      same_onset(one, other, settings, a.window)
       prove identical(a.first_motion, b.first_motion)
     }
   }

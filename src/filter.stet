@@ -69,6 +69,15 @@ fn Section.step(edit self, sample: Motion) -> Motion {
   }
 }
 
+// Puts it in the state that `sample` would, had it held forever, and returns that filtered.
+fn Section.hold(edit self, sample: Motion) -> Motion {
+  @low_state = sample
+  match @pass {
+    :high => motion.still
+    :low => sample
+  }
+}
+
 type Butterworth { first: Section, second: Section }
 
 // The poles are an eighth and three eighths of a half turn from the negative real axis.
@@ -82,15 +91,19 @@ fn Butterworth.new(pass: Pass, corner: F64, rate: Rate) -> Butterworth {
 
 fn Butterworth.step(edit self, sample: Motion) -> Motion { @second.step(@first.step(sample)) }
 
-// A filter at one instant. It starts at rest.
+fn Butterworth.hold(edit self, sample: Motion) -> Motion { @second.hold(@first.hold(sample)) }
+
+// A filter at one instant.
 pub type Filter { highpass: Butterworth?, lowpass: Butterworth?, pub readonly output: Motion }
 
-pub fn Filter.new(corners: Corners, rate: Rate) -> Filter {
-  Filter {
-    highpass: corners.highpass.map(corner => Butterworth(:high, corner, rate)),
-    lowpass: corners.lowpass.map(corner => Butterworth(:low, corner, rate)),
-    output: motion.still,
-  }
+// It starts as if it had always been fed `held`.
+pub fn Filter.new(corners: Corners, rate: Rate, held: Motion = motion.still) -> Filter {
+  var highpass = corners.highpass.map(corner => Butterworth(:high, corner, rate))
+  var lowpass = corners.lowpass.map(corner => Butterworth(:low, corner, rate))
+  var output = held
+  if edit highpass is some(stage) { output = stage.hold(output) }
+  if edit lowpass is some(stage) { output = stage.hold(output) }
+  Filter { highpass, lowpass, output }
 }
 
 // Returns the filter one sample later.

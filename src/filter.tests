@@ -63,6 +63,22 @@ test "each component agrees with the difference equations, sample by sample" (
   }
 }
 
+test "a filter that starts from a held sample doesn't ring while that goes on" (
+  counts: (i32, i32, i32),
+  high: Hertz?,
+  low: Hertz?,
+) {
+  corners = Corners {
+    highpass: high.map(hertz => F64(hertz)),
+    lowpass: low.map(hertz => F64(hertz)),
+  }
+
+  held = Motion { up: F64(counts.0), north: F64(counts.1), east: F64(counts.2) } / 7.0
+  start = Filter(corners, 100.0, held)
+  expect start.output == if high is none { held } else { motion.still }
+  expect start.fed(held) == start
+}
+
 test "the largest values don't overflow, at any corner" {
   corner = each(0.01, 25.0, 49.99999999999999)
   corners = each(Corners { highpass: corner }, Corners { lowpass: corner })
