@@ -217,6 +217,11 @@ fn run(options: Options) {
     }
   }
 
+  // A run that exits with 1 or 2 writes nothing.
+  claim if fails Failure.refused(_) or fails Failure.bad_input(_) {
+    io.save never called and io.save_with never called and io.write_stdout never called
+  }
+
   claim if options.rotated is none { io.save_with never called }
   claim if succeeds and options.rotated is some(file) {
     any io.save_with(saved, _, _) returned _ { saved == file.path() }
