@@ -1,7 +1,8 @@
 # Notes
 
 ## Open questions about the spec
-None.
+- Does rule 18 cover a report that another program writes, as with `--plot f | tee f`? The command
+  only sees the pipe, so for now that isn't noticed, and README.md says so.
 
 ## Rules that must always hold
 1. The back azimuth points at the earthquake, and never away from it, whether the ground first moves
@@ -32,6 +33,8 @@ None.
 16. With any filter, a window in which my samples don't change gets no bearing and no candidates.
 17. Once a filter's ringing from fill values has died away, I get the report that ordinary samples in
     their place would give, with or without `--rotated`.
+18. A run that exits with 0 has lost none of its outputs to another.
+19. A run that exits with 1 or 2 writes nothing.
 
 ## Other rules
 - The pick and each length of time go to the nearest sample, and the window includes both its ends.
@@ -58,6 +61,11 @@ None.
 - The three plots share one scale, and are centered on the window's mean.
 - If the plots' file is a link, the file that it leads to is what's checked and replaced. So
   `--plot /dev/stdout` is checked too, if the output goes to an ordinary file.
+- Two hard links to one file count as the same file.
+- A report that's redirected into the record's own file is refused with 2, even with `>>`.
+- Plots may share the report's file if they're sent down a stream in /dev, such as /dev/fd/1. They come
+  first.
+- If another file takes the plots' name after it was checked, it's kept, and the command exits with 3.
 - If the plots' file is there but can't be read, the command leaves it, and exits with 3.
 - `--highpass` and `--lowpass` are four-pole digital Butterworth filters, with a gain of 1/√2 at the
   corner. They run once, forward, as if the record's first sample had held forever before it. All

@@ -108,6 +108,7 @@ record with no noise. For the second, save it without the filter: the file is th
 - The checks on the 45° angle and on the scatter make a wrong bearing rare, but can't rule it out. An S
   wave can still drag the line, so set `--after` to end the window before it. The checks also hold back
   some right answers for weak, steep waves.
+- A pipe doesn't say where it leads. So with `--plot f | tee f`, the plots replace the report unnoticed.
 
 ## The sample file
 
@@ -139,11 +140,15 @@ the file `-` to read standard input.
 The plots replace an ordinary file only if it's empty or its first four bytes are `<svg`, as in the
 command's own plots. Any other is left as it was, whatever its name, and no report is printed.
 
+The report, the plots and the rotated record each need a file of their own, by whatever name it's reached,
+so `> particle-motion.svg` is refused. `--plot /dev/stdout` prints the plots and then the report.
+
 It exits with 0 for an answer or two candidates, 1 if it refuses the pick, the window or its motion, 2
-for a bad option, corner or record, or if the plots or `--rotated` would overwrite a file that they
-mustn't, and 3 if it can't write its output. If a file isn't saved, no report is printed. A bad corner,
-or a record that's already rotated, is reported ahead of a refused pick or window, and a refused record
-or window ahead of a file that doesn't start with `<svg`, or any trouble with `--rotated`.
+for a bad option, corner or record, or if an output would overwrite a file that it mustn't, and 3 if it
+can't write its output. With 1 or 2 it writes nothing, and if a file isn't saved, no report is printed.
+A bad corner, or a record that's already rotated, is reported ahead of a refused pick or window. A
+refused record or window is reported ahead of a file that doesn't start with `<svg`, or any trouble with
+the report's file or `--rotated`.
 
 ## What's proved and what's tested
 
@@ -176,6 +181,8 @@ Proved, of any run that doesn't panic:
   succeeded. An ordinary file is replaced only if it was found to be empty, or to start with `<svg` (for
   the plots) or the comment's line (for `--rotated`). If the record is `-`, then `--rotated` replaces
   only an empty one. A file that's put there during the save isn't seen.
+- **A refused run** saves no file and prints no report. That it then exits with 1 or 2, and no other
+  run does, is only tested.
 
 Checked on every run: a back azimuth is from 0 to 3,599, and an incidence from 0 to 900. With
 `--rotated`, before saving, the rotated samples are checked to be in the range that the command reads,
@@ -189,7 +196,7 @@ The proved rules rely on these jobs, which are only tested:
   axis, every angle, the comparison on the map, the slack, the noise's mean and the allowance for
   rounding.
 - Telling that an output is the record itself, that a name such as /dev/stdin is standard input or a
-  pipe, or that both outputs are one file.
+  pipe, or that two outputs are one file.
 
 These are only tested too:
 - That the answer points at the earthquake however the sensor lies, and that neither an offset nor a

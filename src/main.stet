@@ -2,6 +2,7 @@
 //
 // Only this module touches files and streams. The others work on plain values.
 import cli
+import file_details
 import io
 import system
 import ./analysis { Seconds }
@@ -100,6 +101,8 @@ fn would_overwrite(output: Path, input: cli.FileOrDash, redirected: io.File?) ->
 }
 
 const svg_start = "<svg"
+const rotated_start: Text = "{record.rotated_comment}\n"
+const report_path: Path = "/dev/stdout"
 
 // A pipe doesn't say which file it was filled from, as in `gunzip -c r.gz | backazimuth -`. So any
 // file may be the record, unless it's empty or has the `start` of the output that would replace it.
@@ -130,9 +133,39 @@ fn check_plot_path(path: Path) {
   }
 }
 
-// Whether two outputs would be saved as one file, which needn't exist yet. They can share a device.
+// Returns where a save to `path` would go, even if that's missing, or none if a save would refuse
+// to follow its link. A name in /dev stays as it is, since it's written to and not replaced.
+fn destination(path: Path) -> Path? {
+  file_details.resolve_link(path) catch io.Error { reason: :denied, .. } { return none }
+}
+
+// Whether two outputs would go to one file, which needn't exist yet. They can share a device.
 fn would_collide(one: Path, other: Path) -> Bool {
-  io.is_within(one, other) and io.is_within(other, one) and io.stat(one)?.kind is none | :file
+  if io.stat(one) is some(found) { return found.kind == :file and io.is_same_file(one, other) }
+  (some(first), some(second)) = (destination(one), destination(other)) else return false
+  io.is_within(first, second) and io.is_within(second, first)
+}
+
+// Whether `path` leads to an ordinary file that the report is redirected to.
+fn is_report_file(path: Path) -> Bool {
+  io.stat(path)?.kind == :file and io.is_same_file(path, report_path)
+}
+
+// Whether a save to `path` goes down one of the command's own streams, as with /dev/stdout.
+fn is_stream(path: Path) -> Bool {
+  destination(path) is some(name) and io.stat_no_follow(name)?.kind == :link
+}
+
+// Refuses to print the report into the record, or into a file that the plots would replace.
+fn check_report_file(plot_path: Path, input: cli.FileOrDash, redirected: io.File?) {
+  if io.stat(report_path)?.kind != :file { return }
+  if would_overwrite(report_path, input, redirected) {
+    fail Failure.bad_input("the report would overwrite the record")
+  }
+
+  if is_report_file(plot_path) and not is_stream(plot_path) {
+    fail Failure.bad_input("the plots would overwrite the report")
+  }
 }
 
 // Whether the record is an ordinary file that the command line names, itself or by a link. A link
@@ -159,7 +192,11 @@ fn check_rotated_path(path: Path, plot_path: Path, input: cli.FileOrDash, redire
     fail Failure.bad_input("the plots would overwrite the file that --rotated saves")
   }
 
-  if must_keep(path, "{record.rotated_comment}\n") {
+  if is_report_file(path) {
+    fail Failure.bad_input("--rotated would overwrite the report")
+  }
+
+  if must_keep(path, rotated_start) {
     fail Failure.bad_input("--rotated would overwrite a file that isn't a rotated record")
   }
 
@@ -169,6 +206,16 @@ fn check_rotated_path(path: Path, plot_path: Path, input: cli.FileOrDash, redire
       "--rotated would overwrite the record, if it was piped in from that file"
     )
   }
+}
+
+// A file may have been put at `path` since it was checked. By now the rotated record may be saved,
+// so that's a failure to write, and not a refusal.
+fn save_plots(path: Path, figure: Str) {
+  if must_keep(path, svg_start) {
+    fail Failure.write_failed("another file has taken the plots' name")
+  }
+
+  io.save(path, figure)
 }
 
 fn locate(samples: Record, settings: analysis.Settings) -> analysis.Analysis {
@@ -267,8 +314,12 @@ fn run(options: Options) {
   }
 
   found = locate(samples, options.settings())
+  check_plot_path(plot_path)
+  check_report_file(plot_path, options.record, redirected) catch io.Error(e) {
+    fail Failure.write_failed("{e}")
+  }
+
   if options.rotated is some(file) {
-    check_plot_path(plot_path)  // A run that's refused saves neither file.
     {
       check_rotated_path(file.path(), plot_path, options.record, redirected)
       rotated = rotated_file.prepare(samples, options.settings(), found.direction) catch e {
@@ -281,13 +332,12 @@ fn run(options: Options) {
     }
   }
 
-  // By now the record's memory is free, and a link that led nowhere may lead to the rotated record.
-  figure = plot.svg(found)
-  check_plot_path(plot_path)
-  io.save(plot_path, figure) catch e { fail Failure.write_failed("{e}") }
-  io.write_stdout(report.text(found)) catch e {
-    fail Failure.write_failed("the output is incomplete: {e}")
-  }
+  figure = plot.svg(found)  // By now the record's memory is free.
+  save_plots(plot_path, figure) catch io.Error(e) { fail Failure.write_failed("{e}") }
+  text = report.text(found)
+  io.write_stdout(text) catch e { fail Failure.write_failed("the output is incomplete: {e}") }
+  prove io.printed() == text.bytes
+  prove report.opening(found.direction).is_prefix_of(text.bytes)
 }
 
 // Prints the message on standard error, with any control characters escaped, and returns the code.

@@ -35,11 +35,11 @@ for input in - /dev/stdin; do
 done
 cmp zne.txt copy.txt
 
-# The plots don't overwrite the rotated record through a link that led nowhere at first.
+# The plots don't overwrite the rotated record through a link that leads nowhere yet.
 ln -s new.txt link.svg
 expect_exit 2 "$PROGRAM" quake.txt $request --rotated new.txt --plot link.svg
-expect_text err 'would overwrite a file'
-expect_text new.txt 'rate 100'
+expect_text err 'would overwrite the file that --rotated saves'
+[ ! -e new.txt ] || { echo 'a refused run saved the rotated record'; exit 1; }
 
 # Both can be thrown away, but a folder or a named pipe can't be written to.
 expect_exit 0 "$PROGRAM" quake.txt $request --rotated /dev/null --plot /dev/null
