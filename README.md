@@ -92,7 +92,8 @@ plots need a different name.
 
 A file that wouldn't read back to the same answer isn't saved, and the command exits with 3. That takes
 a rotated value over 1e300, or a filter and motion under about 1e-13 of the offset, as in a synthetic
-record with no noise. For the second, save it without the filter: the file is the same.
+record with no noise. With a filter it can also happen when an angle is halfway between two tenths of a
+degree. For those last two, save it without the filter: the file is the same.
 
 ## Limits
 

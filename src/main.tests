@@ -953,12 +953,36 @@ test "nor is a record whose offset would round its filtered answer away" with sc
   with_tool(() => {
     expect run_microseism("--pick 4 --highpass 2", input).stdout.starts_with("back azimuth: 601 ")
     expect run_microseism("--pick 4 --highpass 2 --rotated z", input)
-      == wont_read_back("with this filter, the rounding of its offset would change the answer")
+      == wont_read_back("with this filter, rounding would change the answer")
     expect read_file("z") is none
 
     // With no filter, both runs analyze the very same samples.
     outcome = run_microseism("--pick 4 --rotated z", input)
     expect outcome.exit_code == 0 and run_upright("z --pick 4") == outcome
+  })
+}
+
+test "nor is one whose angle is halfway between two tenths, and no offset is blamed"
+    with scenarios {
+  // H2 is dead, so the line's heading is the sensor's azimuth.
+  input = Quake { noise: 2.0 }.file()
+    .lines()
+    .map(line => if line.starts_with("rate") { "{line}" } else { "{line.cut_last(' ').0} 0" })
+    .join("\n")
+  with_tool(() => {
+    var unsaved = 0
+    for degrees in 0..40 {
+      command = "- --pick 2 --tilt 12 --azimuth {degrees}.25 --highpass 2"
+      outcome = run_command("{command} --rotated z{degrees}", input: input)
+      if read_file("z{degrees}") is none {
+        expect outcome == wont_read_back("with this filter, rounding would change the answer")
+        unsaved += 1
+      } else {
+        expect outcome == run_command(command, input: input)
+      }
+    }
+
+    expect unsaved > 0  // Which of them are tipped depends on the last bit.
   })
 }
 

@@ -7,7 +7,7 @@ import ./record { Reading, Record }
 
 pub table WontReadBack | message: Str {
   too_large            | "a rotated value isn't from -1e300 to 1e300"
-  other_answer         | "with this filter, the rounding of its offset would change the answer"
+  other_answer         | "with this filter, rounding would change the answer"
 }
 
 // An upright sensor that faces north reads up, north and east as Z, H1 and H2.
@@ -23,7 +23,8 @@ fn rotate(original: Record, sensor: Orientation) -> Record {
 
 // Returns the rotated record, once it's been found to give the original's `answer`. It may not: a
 // filter takes the offset off the original before rotating it, but the saved samples keep theirs,
-// and are rounded with it.
+// and are rounded with it. Even with no offset, rounding can tip an angle that's halfway between
+// two tenths.
 pub fn prepare(original: Record, settings: Settings, answer: Direction) -> Record {
   // It has the same rate, and every sample once and in order, rotated and nothing more.
   claim if succeeds {
