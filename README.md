@@ -92,12 +92,15 @@ plots need a different name.
 
 A file that wouldn't read back to the same answer isn't saved, and the command exits with 3. That takes
 a rotated value over 1e300, or a filter and motion under about 1e-13 of the offset, as in a synthetic
-record with no noise. With a filter it can also happen when an angle is halfway between two tenths of a
-degree. For those last two, save it without the filter: the file is the same.
+record with no noise. A filter and an angle that's halfway between two tenths can do it too. For those
+last two, save it without the filter: the file is the same.
 
 ## Limits
 
 - The wave is taken to come from below. One from above gets the opposite back azimuth.
+- Noise alone can get a chosen bearing, more often in a narrow band or just after a filter settles.
+- A dead channel, clipping, a dropout or fill value near the pick, and a filter's ringing after a gap
+  aren't noticed. They can give a wrong bearing with a high rectilinearity.
 - Drift can pass for a first motion, even in a record with no earthquake. `--highpass` takes out a
   steady drift, but only weakens motion that's a little below its corner. `--lowpass` alone
   leaves it in.
@@ -109,6 +112,7 @@ degree. For those last two, save it without the filter: the file is the same.
 - The checks on the 45° angle and on the scatter make a wrong bearing rare, but can't rule it out. An S
   wave can still drag the line, so set `--after` to end the window before it. The checks also hold back
   some right answers for weak, steep waves.
+- With a filter, `--rotated` can exit with 3 when an angle is halfway between two tenths of a degree.
 - A pipe doesn't say where it leads. So with `--plot f | tee f`, the plots replace the report unnoticed.
 
 ## The sample file
