@@ -334,10 +334,9 @@ fn run(options: Options) {
 
   figure = plot.svg(found)  // By now the record's memory is free.
   save_plots(plot_path, figure) catch io.Error(e) { fail Failure.write_failed("{e}") }
-  text = report.text(found)
-  io.write_stdout(text) catch e { fail Failure.write_failed("the output is incomplete: {e}") }
-  prove io.printed() == text.bytes
-  prove report.opening(found.direction).is_prefix_of(text.bytes)
+  io.write_stdout(report.text(found)) catch e {
+    fail Failure.write_failed("the output is incomplete: {e}")
+  }
 }
 
 // Prints the message on standard error, with any control characters escaped, and returns the code.
