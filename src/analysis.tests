@@ -1,23 +1,20 @@
 import random
+import ./angles { HeadingInTenths, TiltInTenths, degrees }
 import ./butterworth
 import ./quakes { Quake }
-import ./record { Reading }
+import ./record { Reading, parse }
 import ./report
 import ./rotated_file
 
-type Bearing = Int where 0 <= it < 3600
+// In tenths of a degree.
 type Slope = Int where 1 <= it < 900
 type ModerateSlope = Int where 150 <= it <= 700
 type ClearSlope = Int where 20 <= it <= 880
 type SlightAngle = Int where 0 <= it <= 30
-type Noise = Int where 1 <= it <= 15
-type Lean = Int where 0 <= it <= 1800
 
-fn degrees(tenths: Int) -> F64 { F64(tenths) / 10.0 }
+type Noise = Int where 1 <= it <= 15
 
 fn locate(quake: Quake, pick: F64 = 2.0, corners: Corners = Corners {}) -> Direction {
-  var parser = record.Parser.new()
-  for line in quake.file().lines() { parser.add_line(line) }
   settings = Settings {
     orientation: Orientation(quake.azimuth, quake.tilt, quake.azimuth),
     pick,
@@ -29,16 +26,16 @@ fn locate(quake: Quake, pick: F64 = 2.0, corners: Corners = Corners {}) -> Direc
     corners,
   }
 
-  analyze(parser.finish(), settings).direction
+  analyze(parse(quake.file()), settings).direction
 }
 
 fn separation(a: Int, b: Int) -> Int { min((a - b).abs(), 3600 - (a - b).abs()) }
 
 test "a clean wave is located exactly, however the sensor lies" (
-  bearing: Bearing,
+  bearing: HeadingInTenths,
   incidence: Slope,
-  azimuth: Bearing,
-  tilt: Lean,
+  azimuth: HeadingInTenths,
+  tilt: TiltInTenths,
   is_push: Bool,
   offset: i16,
 ) {
@@ -55,7 +52,7 @@ test "a clean wave is located exactly, however the sensor lies" (
 }
 
 test "a wave well above the noise is located within two degrees" (
-  bearing: Bearing,
+  bearing: HeadingInTenths,
   incidence: ModerateSlope,
   is_push: Bool,
   seed: u64,
@@ -77,7 +74,7 @@ test "a wave well above the noise is located within two degrees" (
 }
 
 test "a weak wave or a poor pick never gives the opposite back azimuth" (
-  bearing: Bearing,
+  bearing: HeadingInTenths,
   incidence: ModerateSlope,
   is_push: Bool,
   seed: u64,
@@ -97,7 +94,7 @@ test "a weak wave or a poor pick never gives the opposite back azimuth" (
 }
 
 test "a strong wave that's steep or shallow is never put on the wrong side" (
-  bearing: Bearing,
+  bearing: HeadingInTenths,
   incidence: ClearSlope,
   is_push: Bool,
   seed: u64,
@@ -115,7 +112,7 @@ test "a strong wave that's steep or shallow is never put on the wrong side" (
 
 // Over these 56 samples, the line's standard error is about a seventh of its scatter.
 test "noise doesn't put an almost vertical or almost horizontal wave on the wrong side" (
-  bearing: Bearing,
+  bearing: HeadingInTenths,
   slight: SlightAngle,
   noise: Noise,
   is_push: Bool,
@@ -140,12 +137,12 @@ test "an S wave in the window doesn't turn the back azimuth around" {
 
 // A later wave may drag the line of motion anywhere, but the first motion is still the P wave's.
 test "whatever follows a clean P wave, a chosen source is within 45 degrees of the true one" (
-  bearing: Bearing,
+  bearing: HeadingInTenths,
   incidence: Slope,
   is_push: Bool,
   shear: (i8, i8),
-  azimuth: Bearing,
-  tilt: Lean,
+  azimuth: HeadingInTenths,
+  tilt: TiltInTenths,
 ) {
   quake = Quake {
     back_azimuth: degrees(bearing),
@@ -168,8 +165,8 @@ test "whatever follows a clean P wave, a chosen source is within 45 degrees of t
 }
 
 test "with no noise, rounding doesn't show as noise or contradict a vertical first motion" (
-  azimuth: Bearing,
-  tilt: Lean,
+  azimuth: HeadingInTenths,
+  tilt: TiltInTenths,
 ) {
   // The ground moves only horizontally until it rises, and then swings down and to the north.
   ground: List<Counts> = [[7, 3, 1], [7, -3, -1], [7, 5, 5], [9, 0, 0], [-50, 40, 0]]
@@ -377,8 +374,8 @@ fn recorded_by(ground: [Counts], azimuth: F64, tilt: F64, unit: F64) -> Record {
 
 test "ties go as they do in whole counts, however the sensor lies and whatever its units" (
   seed: u64,
-  azimuth: Bearing,
-  tilt: Lean,
+  azimuth: HeadingInTenths,
+  tilt: TiltInTenths,
   noise: Length,
   slack: Slack,
 ) {
@@ -509,10 +506,10 @@ const bands = [
 ]
 
 test "with a filter too, a clean wave is located exactly, however the sensor lies" (
-  bearing: Bearing,
+  bearing: HeadingInTenths,
   incidence: Slope,
-  azimuth: Bearing,
-  tilt: Lean,
+  azimuth: HeadingInTenths,
+  tilt: TiltInTenths,
   is_push: Bool,
   offset: i32,
 ) {
@@ -534,7 +531,7 @@ test "nor do the record's units matter with a filter" {
     == Direction { answer: :chosen(573), incidence: 300 }
 }
 
-test "a filter makes no motion out of an offset" (offset: i32, tilt: Lean) {
+test "a filter makes no motion out of an offset" (offset: i32, tilt: TiltInTenths) {
   quake = Quake { amplitude: 0.0, offset: F64(offset) / 3.0, tilt: degrees(tilt) }
   expect locate(quake, corners: each(bands)) fails polarization.NoPolarization.no_motion
 }
@@ -560,8 +557,8 @@ test "with a filter, neither the sensor's lie nor an offset changes the answer" 
   seed: u64,
   one: Settled,
   other: Settled,
-  azimuth: Bearing,
-  tilt: Lean,
+  azimuth: HeadingInTenths,
+  tilt: TiltInTenths,
   offset: (i32, i32, i32),
 ) {
   (high, low) = each_band(one, other)
@@ -614,8 +611,8 @@ test "the earthquake doesn't leak into the noise, and what follows the window ch
 }
 
 test "a filter takes off an offset or a drift, and doesn't leave its rounding as a first motion" (
-  azimuth: Bearing,
-  tilt: Lean,
+  azimuth: HeadingInTenths,
+  tilt: TiltInTenths,
   size: i16,
 ) {
   // The ground moves only horizontally until four samples after the pick, when it's pushed up.
@@ -665,8 +662,8 @@ test "once its ringing has died away, a fill of any size leaves the report as it
   length: FillLength,
   is_filled: (Bool, Bool, Bool),
   is_in_meters: Bool,
-  azimuth: Bearing,
-  tilt: Lean,
+  azimuth: HeadingInTenths,
+  tilt: TiltInTenths,
 ) {
   (high, low) = each_band(one, other)
   orientation = Orientation(degrees(azimuth), degrees(tilt), degrees(azimuth))

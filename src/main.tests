@@ -3,6 +3,7 @@ import server/scenarios {
   CommandResult, check_all_or_nothing, check_concurrent, read_file, read_file_bytes, write_file,
   run_command, start_command,
 }
+import ./angles { HeadingInTenths, WholeTilt, degrees }
 import ./quakes { Quake }
 import ./records
 
@@ -61,31 +62,28 @@ test "a tilted and turned sensor gives the same report as an upright one" with s
   })
 }
 
-type Bearing = Int where 0 <= it < 3600
-type Lean = Int where 0 <= it <= 180
-
 test "what's printed and plotted points at the earthquake, however the sensor lies" (
-  bearing: Bearing,
-  azimuth: Bearing,
-  tilt: Lean,
+  bearing: HeadingInTenths,
+  azimuth: HeadingInTenths,
+  tilt: WholeTilt,
   is_push: Bool,
 ) with scenarios {
   quake = Quake {
-    back_azimuth: F64(bearing) / 10.0,
+    back_azimuth: degrees(bearing),
     amplitude: if is_push { 100.0 } else { -100.0 },
-    azimuth: F64(azimuth) / 10.0,
+    azimuth: degrees(azimuth),
     tilt: F64(tilt),
   }
 
-  degrees = "{quake.back_azimuth.to_fixed(1)}°"
+  spelled = "{quake.back_azimuth.to_fixed(1)}°"
   with_tool(() => {
     options = "--pick 2 --tilt {tilt} --azimuth {quake.azimuth}"
     expect run_command("- {options}", input: quake.file()).stdout.lines().first_items(3) == [
-      "back azimuth: {bearing} tenths of a degree ({degrees})"[..],
+      "back azimuth: {bearing} tenths of a degree ({spelled})"[..],
       "incidence: 300 tenths of a degree (30.0°)",
       "first motion: {if is_push { "up" } else { "down" }} 70.9 at 2.05 s"[..],
     ]
-    expect read_file("particle-motion.svg") is some(svg) and svg.contains("Back azimuth {degrees},")
+    expect read_file("particle-motion.svg") is some(svg) and svg.contains("Back azimuth {spelled},")
   })
 }
 
@@ -777,8 +775,8 @@ test "the rotated record keeps its offset, its settling samples and all outside 
 }
 
 test "--rotated changes neither the report nor the plots, and reads back, however the sensor lies" (
-  azimuth: Bearing,
-  tilt: Lean,
+  azimuth: HeadingInTenths,
+  tilt: WholeTilt,
   seed: u64,
   offset: i16,
 ) with scenarios {
@@ -786,7 +784,7 @@ test "--rotated changes neither the report nor the plots, and reads back, howeve
     noise: 2.0,
     seed,
     offset: F64(offset),
-    azimuth: F64(azimuth) / 10.0,
+    azimuth: degrees(azimuth),
     tilt: F64(tilt),
   }
 
@@ -971,10 +969,10 @@ test "nor is one whose angle is halfway between two tenths, and no offset is bla
     .join("\n")
   with_tool(() => {
     var unsaved = 0
-    for degrees in 0..40 {
-      command = "- --pick 2 --tilt 12 --azimuth {degrees}.25 --highpass 2"
-      outcome = run_command("{command} --rotated z{degrees}", input: input)
-      if read_file("z{degrees}") is none {
+    for azimuth in 0..40 {
+      command = "- --pick 2 --tilt 12 --azimuth {azimuth}.25 --highpass 2"
+      outcome = run_command("{command} --rotated z{azimuth}", input: input)
+      if read_file("z{azimuth}") is none {
         expect outcome == wont_read_back("with this filter, rounding would change the answer")
         unsaved += 1
       } else {
@@ -1036,12 +1034,12 @@ test "a rotated record isn't rotated twice, unless its comment is deleted" with 
 }
 
 test "a rotated record gives its own answer, or is refused ahead of its pick and window" (
-  azimuth: Bearing,
-  tilt: Lean,
-  toward: Bearing,
+  azimuth: HeadingInTenths,
+  tilt: WholeTilt,
+  toward: HeadingInTenths,
 ) with scenarios {
-  (lean, turn) = (each(0, tilt), each(0.0, F64(azimuth) / 10.0))
-  sensor = "--tilt {lean} --azimuth {turn} --tilt-toward {F64(toward) / 10.0}"
+  (lean, turn) = (each(0, tilt), each(0.0, degrees(azimuth)))
+  sensor = "--tilt {lean} --azimuth {turn} --tilt-toward {degrees(toward)}"
   input = "{rotated_comment}{upright_quake}"
   with_tool(() => {
     write_file("r.txt", input)

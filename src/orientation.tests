@@ -1,5 +1,4 @@
-type WholeHeading = Int where -360 <= it <= 360
-type WholeTilt = Int where 0 <= it <= 180
+import ./angles { WholeHeading, WholeTilt }
 
 const reading = Reading { z: 1.0, h1: 2.0, h2: 3.0 }
 

@@ -1,4 +1,5 @@
-fn parse(text: Str) -> Record {
+// Reads a whole sample file. Other modules' tests use this too.
+pub fn parse(text: Str) -> Record {
   var parser = Parser.new()
   for line in text.lines() { parser.add_line(line) }
   parser.finish()

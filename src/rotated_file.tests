@@ -1,13 +1,10 @@
-fn text_of(rotated: Record) -> List<u8> {
-  var text = List<u8>()
-  write(rotated, line => text.extend(line))
-  text
-}
+import ./angles { WholeHeading, WholeTilt }
+import ./record { parse }
 
-fn parse(text: [u8]) -> Record {
-  var parser = record.Parser.new()
-  for line in text.split('\n') { parser.add_line(line) }
-  parser.finish()
+fn text_of(rotated: Record) -> Text {
+  var bytes = List<u8>()
+  write(rotated, line => bytes.extend(line))
+  bytes.into_text() else panic("it isn't UTF-8")
 }
 
 test "the file has the comment, the rate, and then up, north and east for each sample" {
@@ -18,7 +15,7 @@ test "the file has the comment, the rate, and then up, north and east for each s
 
   // H1 points east, so H2 points south.
   rotated = rotate(Record { rate: 62.5, readings }, Orientation(90.0, 0.0, 0.0))
-  expect text_of(rotated).utf8() == """
+  expect text_of(rotated) == """
     # Rotated to vertical, north and east.
     rate 62.5
     -11.6 8.7 -3.5
@@ -26,9 +23,6 @@ test "the file has the comment, the rate, and then up, north and east for each s
 
     """
 }
-
-type WholeHeading = Int where -360 <= it <= 360
-type WholeTilt = Int where 0 <= it <= 180
 
 test "every sample reads back exactly, once and in order, whatever the units and the rate" (
   first: (i32, i32, i32),
