@@ -1,6 +1,9 @@
-import random
 import ./angles { HeadingInTenths, TiltInTenths, degrees }
-import ./butterworth
+import ./exact_model { between }
+import ./filter_model
+import ./grounds {
+  Counts, as_motion, long_ground, lying_sensor, recorded, recorded_by, short_ground,
+}
 import ./quakes { Quake }
 import ./record { Reading, parse }
 import ./report
@@ -30,6 +33,8 @@ fn locate(quake: Quake, pick: F64 = 2.0, corners: Corners = Corners {}) -> Direc
 }
 
 fn separation(a: Int, b: Int) -> Int { min((a - b).abs(), 3600 - (a - b).abs()) }
+
+// Synthetic earthquakes.
 
 test "a clean wave is located exactly, however the sensor lies" (
   bearing: HeadingInTenths,
@@ -191,129 +196,11 @@ test "the record's units don't matter" {
     == Direction { answer: :chosen(573), incidence: 300 }
 }
 
-// What follows is a model of the rules in NOTES.md. It works in whole counts, as a digitizer gives
-// them, so it has no rounding error, and it shares no code with the program.
-
-// Up, north and east.
-type Counts = [Int; 3]
+// The ground in whole counts.
 
 // Lengths of time, in samples.
 type Length = Int where 0 <= it <= 14
 type Slack = Int where 0 <= it <= 4
-
-const model_samples = 12
-
-// The values are few, so that ties are common.
-fn random_ground(seed: u64) -> List<Counts> {
-  var rng = random.new(seed)
-  List.filled_by(model_samples, _ => [rng.below(7) - 3, rng.below(7) + 40, rng.below(7) - 90])
-}
-
-// The sensor lies with its top to the east and H1 to the north, so H2 points down.
-const lying_sensor = Orientation(0.0, 90.0, 90.0)
-
-fn recorded(ground: [Counts]) -> Record {
-  readings = ground.map(each => Reading { z: F64(each[2]), h1: F64(each[1]), h2: F64(-each[0]) })
-  Record { rate: 4.0, readings }
-}
-
-fn as_motion(counts: Counts) -> Motion {
-  Motion { up: F64(counts[0]), north: F64(counts[1]), east: F64(counts[2]) }
-}
-
-// Returns the samples from `first` to `last` that the record has.
-fn between(ground: [Counts], first: Int, last: Int) -> List<Counts> {
-  var kept = List<Counts>()
-  for index, counts in ground {
-    if first <= index <= last { kept.push(counts) }
-  }
-
-  kept
-}
-
-// Returns how far a sample is above the noise's mean, times the number of samples in the noise.
-fn scaled_height(counts: Counts, noise: [Counts]) -> Int { noise.sum(each => counts[0] - each[0]) }
-
-// Returns the delay and the height of the first swing's top, or zeros if no swing starts.
-fn model_swing(heights: [Int], level: Int, slack: Int) -> (Int, Int) {
-  var top: Int? = none
-  for index, height in heights {
-    if top is some(best) {
-      if height.sign() * heights[best].sign() <= 0 { break }
-      if height.abs() > heights[best].abs() { top = index }
-    } else if height.abs() > level or (height != 0 and index >= slack) {
-      top = index
-    }
-  }
-
-  top.map(index => (index, heights[index])) else (0, 0)
-}
-
-fn expect_first_motion(found: Analysis, noise: [Counts], arrival: [Counts], slack: Int) {
-  if noise.size < 2 {
-    expect found.first_motion is none and found.direction.answer is :undecided(_, _, :noise_unknown)
-    return
-  }
-
-  level = noise.map(each => scaled_height(each, noise).abs()).max() else panic("there are two")
-  (delay, height) = model_swing(arrival.map(each => scaled_height(each, noise)), level, slack)
-
-  first = found.first_motion else panic("there's enough noise to measure")
-  expect first.delay == delay
-  expect first.noise_level.is_near(F64(level) / F64(noise.size), 1e-12)
-  expect first.peak.up.is_near(F64(height) / F64(noise.size), 1e-12)
-  expect (found.direction.answer is :undecided(_, _, :below_noise)) == (height.abs() < level)
-  if height != 0 and height.abs() >= level and found.direction.incidence < 900 {
-    top = arrival[delay]
-    scaled = [0, 1, 2].map(part => noise.sum(each => top[part] - each[part]))
-    expect_choice(found, as_motion([scaled[0], scaled[1], scaled[2]]), F64(level))
-  }
-}
-
-// The first motion and the noise level are exact, and the line has been checked by
-// `expect_line_of`.
-fn expect_choice(found: Analysis, peak: Motion, level: F64) {
-  axis = found.polarization.axis
-  (ray, push) = (axis * axis.up.sign(), peak * peak.up.sign())
-  is_close = ray.dot(push) / push.length() > 45.05.to_radians().cos()
-  is_same_side = ray.dot(Motion { ..push, up: 0.0 }) / ray.horizontal() >= -level - 1e-9
-  (answer, incidence) = (found.direction.answer, found.direction.incidence)
-  if not (is_close and is_same_side) {
-    expect answer is :undecided(_, _, :contradicted)
-  } else if is_within_scatter(incidence, found.polarization) {
-    expect answer is :undecided(_, _, :too_steep)
-  } else if is_within_scatter(900 - incidence, found.polarization) {
-    expect answer is :undecided(_, _, :too_shallow)
-  } else {
-    expect answer is :chosen(_)
-  }
-}
-
-// The scatter rounds to more than an angle if it's half a tenth of a degree more.
-fn is_within_scatter(tenths: Int, line: Polarization) -> Bool {
-  (degrees(tenths) + 0.05).to_radians().tan().powi(2) <= 1.0 - line.rectilinearity
-}
-
-// Returns the covariance of two components, times the number of samples squared.
-fn covariance(samples: [Counts], row: Int, column: Int) -> Int {
-  samples.size * samples.sum(each => each[row] * each[column])
-    - samples.sum(each => each[row]) * samples.sum(each => each[column])
-}
-
-fn covariance_row(samples: [Counts], row: Int) -> Motion {
-  as_motion([covariance(samples, row, 0), covariance(samples, row, 1), covariance(samples, row, 2)])
-}
-
-// The axis has to be an eigenvector of the samples' covariance, with the variance that the
-// rectilinearity implies.
-fn expect_line_of(samples: [Counts], line: Polarization) {
-  rows = [0, 1, 2].map(row => covariance_row(samples, row))
-  axis = line.axis
-  image = Motion { up: rows[0].dot(axis), north: rows[1].dot(axis), east: rows[2].dot(axis) }
-  (along, total) = (image.dot(axis), rows[0].up + rows[1].north + rows[2].east)
-  expect (image - axis * along).length() < 1e-9 * total
-  expect line.rectilinearity.is_near(1.0 - (total - along) / (2.0 * along), 1e-9)
-}
 
 test "the window, the noise and the first motion agree with an exact model, at every pick" (
   seed: u64,
@@ -323,8 +210,8 @@ test "the window, the noise and the first motion agree with an exact model, at e
   slack: Slack,
   min_samples: Length,
 ) {
-  ground = random_ground(seed)
-  for pick in -1..=model_samples {
+  ground = short_ground(seed)
+  for pick in -1..=ground.size {
     // Each time is up to 0.4 of a sample off, to one side or the other.
     off = F64(pick.floor_mod(3) - 1) * 0.4
     settings = Settings {
@@ -338,7 +225,7 @@ test "the window, the noise and the first motion agree with an exact model, at e
     }
 
     samples = between(ground, pick - before, pick + after)
-    is_usable = 0 <= pick < model_samples and samples.size >= max(min_samples, 2)
+    is_usable = 0 <= pick < ground.size and samples.size >= max(min_samples, 2)
     found = analyze(recorded(ground), settings) catch refusal {
       expect (refusal is window.BadWindow(_)) == not is_usable
       continue
@@ -347,29 +234,14 @@ test "the window, the noise and the first motion agree with an exact model, at e
     expect is_usable
     expect found.window.pick == pick and found.window.first == max(pick - before, 0)
     expect found.path == samples.map(each => as_motion(each))
-    expect_line_of(samples, found.polarization)
-    expect_first_motion(
+    exact_model.expect_line_of(samples, found.polarization)
+    exact_model.expect_first_motion(
       found,
       between(ground, pick - noise, pick - 1),
       between(ground, pick, pick + after),
       slack,
     )
   }
-}
-
-// Returns what a sensor that leans toward its azimuth reads, if one count is `unit`.
-fn recorded_by(ground: [Counts], azimuth: F64, tilt: F64, unit: F64) -> Record {
-  axes = quakes.sensor_axes(azimuth, tilt)
-  readings = ground.map(counts => {
-    moved = [F64(counts[0]) * unit, F64(counts[1]) * unit, F64(counts[2]) * unit]
-    Reading {
-      z: quakes.dot(axes[0], moved),
-      h1: quakes.dot(axes[1], moved),
-      h2: quakes.dot(axes[2], moved),
-    }
-  })
-
-  Record { rate: 4.0, readings }
 }
 
 test "ties go as they do in whole counts, however the sensor lies and whatever its units" (
@@ -379,10 +251,10 @@ test "ties go as they do in whole counts, however the sensor lies and whatever i
   noise: Length,
   slack: Slack,
 ) {
-  ground = random_ground(seed)
+  ground = short_ground(seed)
   unit = each(1.0, 0.1, 1.37e-9)
   record = recorded_by(ground, degrees(azimuth), degrees(tilt), unit)
-  for pick in 0..model_samples {
+  for pick in 0..ground.size {
     exact = Settings {
       orientation: lying_sensor,
       pick: F64(pick) / 4.0,
@@ -405,13 +277,18 @@ test "ties go as they do in whole counts, however the sensor lies and whatever i
   }
 }
 
-// What follows is a model of the filter's rules, for 60 samples at 4 a second.
+// Filters.
 
 // In twentieths of a hertz, so that the settling time is 7 samples or more, and may be all of them.
 type Twentieths = Int where 3 <= it <= 39
 
-// Rounds a fraction to the nearest whole number, and a half up.
-fn nearest(top: Int, bottom: Int) -> Int { (2 * top + bottom) / (2 * bottom) }
+// These have all settled by sample 40.
+type Settled = Int where 6 <= it <= 39
+
+// At these corners, 5,000 samples take ringing down by a factor of more than 1e340.
+type Damped = Int where 6 <= it <= 34
+type Magnitude = Int where -20 <= it <= 299
+type FillLength = Int where 1 <= it <= 100
 
 // Returns each kind of filter in turn.
 fn each_band(one: Twentieths, other: Twentieths) -> (Int?, Int?) {
@@ -426,23 +303,24 @@ fn as_corners(high: Int?, low: Int?) -> Corners {
   }
 }
 
-fn long_ground(seed: u64) -> List<Counts> {
-  var rng = random.new(seed)
-  List.filled_by(60, _ => [rng.below(2001) - 1000, rng.below(2001) + 4000, rng.below(2001) - 9000])
-}
+const bands = [
+  Corners { highpass: 2.0 },
+  Corners { lowpass: 8.0 },
+  Corners { highpass: 2.0, lowpass: 8.0 },
+]
 
-// Counts in billionths, so that the model above can take over.
-fn model_filter(ground: [Counts], corners: Corners) -> List<Counts> {
-  parts = [0, 1, 2].map(part => {
-    butterworth.filtered(
-      ground.map(each => F64(each[part])),
-      corners.highpass,
-      corners.lowpass,
-      4.0,
-    ).map(value => (value * 1e9).round().to_int() else panic("it's small"))
-  })
-
-  List.filled_by(ground.size, index => [parts[0][index], parts[1][index], parts[2][index]])
+// For `long_ground`. The pick is at sample 45, and the window ends at sample 55.
+fn late_pick(orientation: Orientation, corners: Corners) -> Settings {
+  Settings {
+    orientation,
+    pick: 11.25,
+    before: 0.5,
+    after: 2.5,
+    min_samples: 2,
+    noise: 3.0,
+    pick_slack: 2,
+    corners,
+  }
 }
 
 test "with a filter, the window, the noise and the first motion agree with a model, at every pick" (
@@ -456,10 +334,9 @@ test "with a filter, the window, the noise and the first motion agree with a mod
 ) {
   (high, low) = each_band(one, other)
   corners = as_corners(high, low)
-  usable = nearest(240, min(high else 40, low else 40))
-  allowed = pick_slack + (low.map(each => nearest(40, each)) else 0)
+  usable = filter_model.settling_samples(high, low)
   ground = long_ground(seed)
-  model = model_filter(ground, corners)
+  model = filter_model.filtered(ground, high, low)
   for pick in 0..ground.size {
     settings = Settings {
       orientation: lying_sensor,
@@ -487,23 +364,14 @@ test "with a filter, the window, the noise and the first motion agree with a mod
       expect (found.path[index] - found.path[0] - moved).length() < 1e-7
     }
 
-    quiet = between(model, max(pick - noise, usable), pick - 1)
-    expect (found.first_motion is none) == (quiet.size < 2)
-    first = found.first_motion else continue
-    level = quiet.map(each => scaled_height(each, quiet).abs()).max() else panic("there are two")
-    heights = between(model, pick, pick + after).map(each => scaled_height(each, quiet))
-    (delay, height) = model_swing(heights, level, allowed)
-    expect first.delay == delay
-    expect first.noise_level.is_near(F64(level) / F64(quiet.size) / 1e9, 1e-7)
-    expect first.peak.up.is_near(F64(height) / F64(quiet.size) / 1e9, 1e-7)
+    filter_model.expect_first_motion(
+      found.first_motion,
+      between(model, max(pick - noise, usable), pick - 1),
+      between(model, pick, pick + after),
+      pick_slack + filter_model.extra_slack(low),
+    )
   }
 }
-
-const bands = [
-  Corners { highpass: 2.0 },
-  Corners { lowpass: 8.0 },
-  Corners { highpass: 2.0, lowpass: 8.0 },
-]
 
 test "with a filter too, a clean wave is located exactly, however the sensor lies" (
   bearing: HeadingInTenths,
@@ -535,23 +403,6 @@ test "a filter makes no motion out of an offset" (offset: i32, tilt: TiltInTenth
   quake = Quake { amplitude: 0.0, offset: F64(offset) / 3.0, tilt: degrees(tilt) }
   expect locate(quake, corners: each(bands)) fails polarization.NoPolarization.no_motion
 }
-
-// For `long_ground`. The pick is at sample 45, and the window ends at sample 55.
-fn late_pick(orientation: Orientation, corners: Corners) -> Settings {
-  Settings {
-    orientation,
-    pick: 11.25,
-    before: 0.5,
-    after: 2.5,
-    min_samples: 2,
-    noise: 3.0,
-    pick_slack: 2,
-    corners,
-  }
-}
-
-// These have all settled by sample 40.
-type Settled = Int where 6 <= it <= 39
 
 test "with a filter, neither the sensor's lie nor an offset changes the answer" (
   seed: u64,
@@ -648,11 +499,6 @@ test "with any filter, a window is refused as still just when its readings don't
   ground[at][part] += 1
   _ = analyze(recorded(ground), settings) catch direction.StraightUp(_) { return }
 }
-
-// At these corners, 5,000 samples take ringing down by a factor of more than 1e340.
-type Damped = Int where 6 <= it <= 34
-type Magnitude = Int where -20 <= it <= 299
-type FillLength = Int where 1 <= it <= 100
 
 test "once its ringing has died away, a fill of any size leaves the report as it would have been" (
   seed: u64,
