@@ -17,6 +17,12 @@ type SlightAngle = Int where 0 <= it <= 30
 
 type Noise = Int where 1 <= it <= 15
 
+// A sensor that leans toward its azimuth, by angles in tenths of a degree.
+fn leaning(azimuth: Int, tilt: Int) -> Orientation {
+  Orientation(degrees(azimuth), degrees(tilt), degrees(azimuth))
+}
+
+// Analyzes a synthetic earthquake with the command's defaults.
 fn locate(quake: Quake, pick: F64 = 2.0, corners: Corners = Corners {}) -> Direction {
   settings = Settings {
     orientation: Orientation(quake.azimuth, quake.tilt, quake.azimuth),
@@ -30,6 +36,30 @@ fn locate(quake: Quake, pick: F64 = 2.0, corners: Corners = Corners {}) -> Direc
   }
 
   analyze(parse(quake.file()), settings).direction
+}
+
+// Settings for a record from grounds.tests, with the times counted in samples. By default, the
+// window and the noise take in all of a `short_ground`.
+fn in_samples(
+  pick: F64,
+  before: F64 = 36.0,
+  after: F64 = 36.0,
+  noise: F64 = 36.0,
+  pick_slack: Int = 0,
+  min_samples: Int = 2,
+  corners: Corners = Corners {},
+  orientation: Orientation = lying_sensor,
+) -> Settings {
+  Settings {
+    orientation,
+    pick: pick / 4.0,
+    before: before / 4.0,
+    after: after / 4.0,
+    min_samples,
+    noise: noise / 4.0,
+    pick_slack,
+    corners,
+  }
 }
 
 fn separation(a: Int, b: Int) -> Int { min((a - b).abs(), 3600 - (a - b).abs()) }
@@ -169,34 +199,13 @@ test "whatever follows a clean P wave, a chosen source is within 45 degrees of t
   expect quakes.dot(reported, actual) >= 45.15.to_radians().cos()
 }
 
-test "with no noise, rounding doesn't show as noise or contradict a vertical first motion" (
-  azimuth: HeadingInTenths,
-  tilt: TiltInTenths,
-) {
-  // The ground moves only horizontally until it rises, and then swings down and to the north.
-  ground: List<Counts> = [[7, 3, 1], [7, -3, -1], [7, 5, 5], [9, 0, 0], [-50, 40, 0]]
-  settings = Settings {
-    orientation: Orientation(degrees(azimuth), degrees(tilt), degrees(azimuth)),
-    pick: 0.5,
-    before: 0.0,
-    after: 9.0,
-    min_samples: 2,
-    noise: 9.0,
-    pick_slack: 0,
-  }
-
-  found = analyze(recorded_by(ground, degrees(azimuth), degrees(tilt), 1.0), settings)
-  expect found.first_motion is some(first) and (first.noise_level, first.delay) == (0.0, 1)
-  expect found.direction.answer is :chosen(_)
-}
-
 test "the record's units don't matter" {
   amplitude = each(1e-310, 1e-9, 1e300)
   expect locate(Quake { amplitude, azimuth: 45.0, tilt: 45.0 })
     == Direction { answer: :chosen(573), incidence: 300 }
 }
 
-// The ground in whole counts.
+// Made-up ground in whole counts, against the exact model.
 
 // Lengths of time, in samples.
 type Length = Int where 0 <= it <= 14
@@ -214,15 +223,14 @@ test "the window, the noise and the first motion agree with an exact model, at e
   for pick in -1..=ground.size {
     // Each time is up to 0.4 of a sample off, to one side or the other.
     off = F64(pick.floor_mod(3) - 1) * 0.4
-    settings = Settings {
-      orientation: lying_sensor,
-      pick: (F64(pick) + off) / 4.0,
-      before: (F64(before) + off).abs() / 4.0,
-      after: (F64(after) - off).abs() / 4.0,
-      min_samples,
-      noise: (F64(noise) + off).abs() / 4.0,
+    settings = in_samples(
+      F64(pick) + off,
+      before: (F64(before) + off).abs(),
+      after: (F64(after) - off).abs(),
+      noise: (F64(noise) + off).abs(),
       pick_slack: slack,
-    }
+      min_samples: min_samples,
+    )
 
     samples = between(ground, pick - before, pick + after)
     is_usable = 0 <= pick < ground.size and samples.size >= max(min_samples, 2)
@@ -255,19 +263,9 @@ test "ties go as they do in whole counts, however the sensor lies and whatever i
   unit = each(1.0, 0.1, 1.37e-9)
   record = recorded_by(ground, degrees(azimuth), degrees(tilt), unit)
   for pick in 0..ground.size {
-    exact = Settings {
-      orientation: lying_sensor,
-      pick: F64(pick) / 4.0,
-      before: 9.0,
-      after: 9.0,
-      min_samples: 2,
-      noise: F64(noise) / 4.0,
-      pick_slack: slack,
-    }
-
+    exact = in_samples(F64(pick), noise: F64(noise), pick_slack: slack)
     expected = analyze(recorded(ground), exact) catch direction.StraightUp(_) { return }
-    orientation = Orientation(degrees(azimuth), degrees(tilt), degrees(azimuth))
-    found = analyze(record, Settings { ..exact, orientation })
+    found = analyze(record, Settings { ..exact, orientation: leaning(azimuth, tilt) })
     expect found.direction == expected.direction
     if (found.first_motion, expected.first_motion) is (some(first), some(whole)) {
       expect first.delay == whole.delay
@@ -275,6 +273,18 @@ test "ties go as they do in whole counts, however the sensor lies and whatever i
       expect (first.noise_level / unit).is_near(whole.noise_level, 1e-9 * whole.noise_level)
     }
   }
+}
+
+test "with no noise, rounding doesn't show as noise or contradict a vertical first motion" (
+  azimuth: HeadingInTenths,
+  tilt: TiltInTenths,
+) {
+  // The ground moves only horizontally until it rises, and then swings down and to the north.
+  ground: List<Counts> = [[7, 3, 1], [7, -3, -1], [7, 5, 5], [9, 0, 0], [-50, 40, 0]]
+  settings = in_samples(2.0, before: 0.0, orientation: leaning(azimuth, tilt))
+  found = analyze(recorded_by(ground, degrees(azimuth), degrees(tilt), 1.0), settings)
+  expect found.first_motion is some(first) and (first.noise_level, first.delay) == (0.0, 1)
+  expect found.direction.answer is :chosen(_)
 }
 
 // Filters.
@@ -309,18 +319,17 @@ const bands = [
   Corners { highpass: 2.0, lowpass: 8.0 },
 ]
 
-// For `long_ground`. The pick is at sample 45, and the window ends at sample 55.
-fn late_pick(orientation: Orientation, corners: Corners) -> Settings {
-  Settings {
-    orientation,
-    pick: 11.25,
-    before: 0.5,
-    after: 2.5,
-    min_samples: 2,
-    noise: 3.0,
+// For `long_ground`, in which the window is from sample 43 to sample 55.
+fn late_pick(orientation: Orientation, corners: Corners, pick: F64 = 45.0) -> Settings {
+  in_samples(
+    pick,
+    before: 2.0,
+    after: 10.0,
+    noise: 12.0,
     pick_slack: 2,
-    corners,
-  }
+    corners: corners,
+    orientation: orientation,
+  )
 }
 
 test "with a filter, the window, the noise and the first motion agree with a model, at every pick" (
@@ -338,17 +347,15 @@ test "with a filter, the window, the noise and the first motion agree with a mod
   ground = long_ground(seed)
   model = filter_model.filtered(ground, high, low)
   for pick in 0..ground.size {
-    settings = Settings {
-      orientation: lying_sensor,
-      pick: F64(pick) / 4.0,
-      before: F64(before) / 4.0,
-      after: F64(after) / 4.0,
-      min_samples: 3,
-      noise: F64(noise) / 4.0,
+    settings = in_samples(
+      F64(pick),
+      F64(before),
+      F64(after),
+      F64(noise),
       pick_slack,
-      corners,
-    }
-
+      min_samples: 3,
+      corners: corners,
+    )
     expected = between(model, max(pick - before, usable), pick + after)
     found = analyze(recorded(ground), settings) catch refusal {
       expect (refusal is window.BadWindow(:unsettled)) == (pick < usable)
@@ -373,7 +380,7 @@ test "with a filter, the window, the noise and the first motion agree with a mod
   }
 }
 
-test "with a filter too, a clean wave is located exactly, however the sensor lies" (
+test "with a filter, a clean wave is located exactly, however the sensor lies" (
   bearing: HeadingInTenths,
   incidence: Slope,
   azimuth: HeadingInTenths,
@@ -393,7 +400,7 @@ test "with a filter too, a clean wave is located exactly, however the sensor lie
   expect locate(quake, corners: each(bands)) == Direction { answer: :chosen(bearing), incidence }
 }
 
-test "nor do the record's units matter with a filter" {
+test "with a filter, the record's units don't matter" {
   amplitude = each(1e-310, 1e-9, 1e300)
   expect locate(Quake { amplitude, azimuth: 45.0, tilt: 45.0 }, corners: each(bands))
     == Direction { answer: :chosen(573), incidence: 300 }
@@ -414,7 +421,7 @@ test "with a filter, neither the sensor's lie nor an offset changes the answer" 
 ) {
   (high, low) = each_band(one, other)
   (ground, corners) = (long_ground(seed), as_corners(high, low))
-  upright = late_pick(Orientation(0.0, 0.0, 0.0), corners)
+  upright = late_pick(leaning(0, 0), corners)
   counts = recorded_by(ground, 0.0, 0.0, 1.0).readings
     .map(each => Reading { z: each.z.round(), h1: each.h1.round(), h2: each.h2.round() })
   expected = analyze(
@@ -430,10 +437,9 @@ test "with a filter, neither the sensor's lie nor an offset changes the answer" 
     == expected
 
   tilted = recorded_by(ground, degrees(azimuth), degrees(tilt), 1.0).readings
-  orientation = Orientation(degrees(azimuth), degrees(tilt), degrees(azimuth))
   found = analyze(
     Record { rate: 4.0, readings: tilted.map(each => each + shift / 1e3) },
-    late_pick(orientation, corners),
+    late_pick(leaning(azimuth, tilt), corners),
   )
   expect found.direction == expected.direction
   expect found.first_motion?.delay == expected.first_motion?.delay
@@ -475,8 +481,7 @@ test "a filter takes off an offset or a drift, and doesn't leave its rounding as
 
   readings = recorded_by(ground, degrees(azimuth), degrees(tilt), 1.0).readings
     .map(each => Reading { ..each, z: each.z + offset })
-  orientation = Orientation(degrees(azimuth), degrees(tilt), degrees(azimuth))
-  settings = Settings { ..late_pick(orientation, Corners { highpass: 0.5 }), pick: 47.5 }
+  settings = late_pick(leaning(azimuth, tilt), Corners { highpass: 0.5 }, pick: 190.0)
   found = analyze(Record { rate: 4.0, readings }, settings)
   expect found.first_motion is some(first) and (first.noise_level, first.delay) == (0.0, 4)
   expect found.direction.answer is :chosen(_)
@@ -512,8 +517,7 @@ test "once its ringing has died away, a fill of any size leaves the report as it
   tilt: TiltInTenths,
 ) {
   (high, low) = each_band(one, other)
-  orientation = Orientation(degrees(azimuth), degrees(tilt), degrees(azimuth))
-  settings = Settings { ..late_pick(orientation, as_corners(high, low)), pick: 1286.25 }
+  settings = late_pick(leaning(azimuth, tilt), as_corners(high, low), pick: 5145.0)
   ground = List.filled(86, long_ground(seed)).flat_map(each => copy each)
   unit = if is_in_meters { 1e-10 } else { 1.0 }
   ordinary = recorded_by(ground, degrees(azimuth), degrees(tilt), unit)
