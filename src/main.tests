@@ -5,9 +5,10 @@ import server/scenarios {
 }
 import ./angles { HeadingInTenths, WholeTilt, degrees }
 import ./quakes { Quake }
-import ./records
+import ./records { microseism, sample_file, upright_quake }
 
 const upright = "--tilt 0 --azimuth 0"
+const tilted = "--tilt 12 --azimuth 140"
 const not_a_picture = "the plots would overwrite a file that doesn't start with <svg"
 
 // A first swing of 1 after noise of 2, and then a much larger swing.
@@ -32,7 +33,11 @@ fn with_tool(scene: fn()) {
   )
 }
 
-fn run_upright(arguments: Str) -> CommandResult { run_command("{arguments} {upright}") }
+// Saves a record as r.txt, and runs the command on that file.
+fn run_on(contents: Str, options: Str) -> CommandResult {
+  write_file("r.txt", contents)
+  run_command("r.txt {options}")
+}
 
 fn failure(exit_code: u8, message: Str) -> CommandResult {
   CommandResult { exit_code, stderr: "backazimuth: {message}\n" }
@@ -49,7 +54,7 @@ test "the record comes from a file or standard input" with scenarios {
 
     """
   with_tool(() => {
-    expect run_upright("in --pick 2") == CommandResult { stdout }
+    expect run_command("in --pick 2 {upright}") == CommandResult { stdout }
     expect run_command("- --pick 2 {upright}", input: Quake {}.file()) == CommandResult { stdout }
   })
 }
@@ -58,7 +63,7 @@ test "a tilted and turned sensor gives the same report as an upright one" with s
   input = Quake { azimuth: 200.0, tilt: 25.0 }.file()
   with_tool(() => {
     expect run_command("- --pick 2 --tilt 25 --azimuth 200", input: input)
-      == run_upright("in --pick 2")
+      == run_command("in --pick 2 {upright}")
   })
 }
 
@@ -110,15 +115,14 @@ test "a first motion below the noise gives both candidates" with scenarios {
 
     """
   with_tool(() => {
-    expect run_upright("weak --pick 2 --after 3 --min-samples 4 --pick-slack 0")
+    expect run_command("weak --pick 2 --after 3 --min-samples 4 --pick-slack 0 {upright}")
       == CommandResult { stdout }
   })
 }
 
-// Runs the command on vertical samples that are 0.1 s apart, each with as much motion to the south.
-fn report_on(heights: [Int], options: Str) -> Text {
-  input = "rate 10\n" + heights.map(height => "{height} {-height} 0\n").join("")
-  run_command("- --min-samples 2 {options} {upright}", input: input).stdout
+// Returns a record of vertical samples, each with as much motion to the south.
+fn rising_south(rate: F64, heights: [Int]) -> Text {
+  sample_file(rate, heights.map(height => "{height} {-height} 0").join("\n"))
 }
 
 test "--noise says how far back the noise is measured, which is 2 s by default" with scenarios {
@@ -131,7 +135,8 @@ test "--noise says how far back the noise is measured, which is 2 s by default" 
     ("--noise 1e308", "380", "not chosen"),
   )
   with_tool(() => {
-    stdout = report_on(heights, "--pick 2.1 {option}")
+    stdout =
+      run_on(rising_south(10.0, heights), "--pick 2.1 {option} --min-samples 2 {upright}").stdout
     expect stdout.contains("noise level: {level}\n")
       and stdout.starts_with("back azimuth: {answer}")
   })
@@ -147,13 +152,16 @@ test "--pick-slack says how many samples may be passed over, which is 2 by defau
     ("--pick-slack 3 --after 0.2", "none"),
   )
   with_tool(() => {
-    expect report_on(heights, "--pick 0.2 {option}").contains("first motion: {swing}\n")
+    expect run_on(
+      rising_south(10.0, heights),
+      "--pick 0.2 {option} --min-samples 2 {upright}",
+    ).stdout.contains("first motion: {swing}\n")
   })
 }
 
 test "a first motion as large as the noise chooses, whichever way the sensor faces" with scenarios {
   // The noise's mean is 1, so its level is 4, and so is the first motion.
-  input = "rate 1\n" + [3, 2, 2, 0, 1, -3, 2, 1, 1, 5, -50].map(z => "{z} {-z} 0\n").join("")
+  input = rising_south(1.0, [3, 2, 2, 0, 1, -3, 2, 1, 1, 5, -50])
   with_tool(() => {
     options = "--pick 7 --noise 7 --after 3 --min-samples 2 --tilt 0 --azimuth 91"
     expect run_command("- {options}", input: input).stdout.starts_with("back azimuth: 910 tenths")
@@ -183,7 +191,7 @@ test "the direction comes from the whole window, and from nothing outside it" wi
 test "a pick with no noise before it gives both candidates" with scenarios {
   with_tool(() => {
     for options in ["--pick 0 --after 3", "--pick 2 --noise 0"] {
-      stdout = run_upright("in {options}").stdout
+      stdout = run_command("in {options} {upright}").stdout
       expect stdout.starts_with("back azimuth: not chosen, because the noise can't be measured")
       expect stdout.contains("candidate: 573 ") and stdout.contains("candidate: 2373 ")
     }
@@ -193,7 +201,10 @@ test "a pick with no noise before it gives both candidates" with scenarios {
 test "a pick after a steep wave has ended isn't told that the motion is horizontal" with scenarios {
   reason = "the ground doesn't move up or down from the pick to the window's end"
   with_tool(() => {
-    stdout = report_on([9, -9, 0, 0, 0, 0], "--pick 0.4 --before 0.4 --noise 0.2")
+    stdout = run_on(
+      rising_south(10.0, [9, -9, 0, 0, 0, 0]),
+      "--pick 0.4 --before 0.4 --noise 0.2 --min-samples 2 {upright}",
+    ).stdout
     expect stdout.contains("incidence: 450 ")
     expect stdout.starts_with("back azimuth: not chosen, because {reason}\n")
   })
@@ -202,16 +213,7 @@ test "a pick after a steep wave has ended isn't told that the motion is horizont
 // The options for a record of 14 samples at 10 a second, of which the first four are noise.
 const short_window = "--pick 0.4 --before 0 --after 0.9 {upright}"
 
-// Returns such a record, from its samples with commas between them.
-fn short_record(samples: Str) -> Text { "rate 10\n" + samples.replace(", ", "\n") + "\n" }
-
 const quiet = "1 0 0, -1 0 0, 1 0 0, -1 0 0"
-
-// Runs the command on such a record.
-fn run_short(samples: Str) -> CommandResult {
-  write_file("r.txt", short_record(samples))
-  run_command("r.txt {short_window}")
-}
 
 test "an S wave at right angles to the first motion gives both candidates" with scenarios {
   p_wave = "40 -30 0, 80 -60 0, -40 30 0, -80 60 0"
@@ -228,7 +230,8 @@ test "an S wave at right angles to the first motion gives both candidates" with 
 
     """
   with_tool(() => {
-    expect run_short("{quiet}, {p_wave}, {s_wave}, 0 0 0, 0 0 0") == CommandResult { stdout }
+    expect run_on(sample_file(10.0, "{quiet}, {p_wave}, {s_wave}, 0 0 0, 0 0 0"), short_window)
+      == CommandResult { stdout }
   })
 }
 
@@ -243,7 +246,9 @@ test "a line that's just 45 degrees from the first motion still chooses" with sc
     window: 0.4 s to 1.3 s, 10 samples
 
     """
-  with_tool(() => { expect run_short(samples) == CommandResult { stdout } })
+  with_tool(() => {
+    expect run_on(sample_file(10.0, samples), short_window) == CommandResult { stdout }
+  })
 }
 
 test "a noisy wave that's almost vertical gives both candidates" with scenarios {
@@ -262,7 +267,7 @@ test "a noisy wave that's almost vertical gives both candidates" with scenarios 
 
     """
   with_tool(() => {
-    expect run_short("{noise}, {wave}") == CommandResult { stdout }
+    expect run_on(sample_file(10.0, "{noise}, {wave}"), short_window) == CommandResult { stdout }
     expect read_file("particle-motion.svg") is some(svg)
       and svg.contains("because the line of motion is too close to vertical for its scatter.<")
   })
@@ -284,7 +289,7 @@ test "a noisy wave that's almost horizontal gives both candidates" with scenario
 
     """
   with_tool(() => {
-    expect run_short("{noise}, {wave}") == CommandResult { stdout }
+    expect run_on(sample_file(10.0, "{noise}, {wave}"), short_window) == CommandResult { stdout }
     expect read_file("particle-motion.svg") is some(svg)
       and svg.contains("because the line of motion is too close to horizontal for its scatter.<")
   })
@@ -301,12 +306,15 @@ test "an incidence that equals the scatter still chooses" with scenarios {
     window: 0.4 s to 1.3 s, 10 samples
 
     """
-  with_tool(() => { expect run_short(samples) == CommandResult { stdout } })
+  with_tool(() => {
+    expect run_on(sample_file(10.0, samples), short_window) == CommandResult { stdout }
+  })
 }
 
 test "motion with no back azimuth is refused with the reason" with scenarios {
   with_tool(() => {
-    expect run_upright("in --pick 1") == failure(1, "the ground doesn't move in the window")
+    expect run_command("in --pick 1 {upright}")
+      == failure(1, "the ground doesn't move in the window")
     expect run_command("- --pick 2 {upright}", input: Quake { incidence: 0.0 }.file())
       == failure(1, "the motion is vertical, so it has no back azimuth")
   })
@@ -314,7 +322,7 @@ test "motion with no back azimuth is refused with the reason" with scenarios {
 
 test "a missing or damaged record exits with 2" with scenarios {
   with_tool(() => {
-    expect run_upright("x --pick 0") == failure(2, `"x": no such file or folder`)
+    expect run_command("x --pick 0 {upright}") == failure(2, `"x": no such file or folder`)
     expect run_command("- --pick 0 {upright}", input: "rate 100\n1 2\n")
       == failure(2, "line 2: expected three numbers: Z, H1 and H2")
     expect run_command("- --pick 0 {upright}", input: "rate 100\n")
@@ -324,9 +332,9 @@ test "a missing or damaged record exits with 2" with scenarios {
 
 test "times go to the nearest sample, and the window is clipped to the record" with scenarios {
   with_tool(() => {
-    expect run_upright("in --pick 2.004 --before 0.016 --after 0.29").stdout
+    expect run_command("in --pick 2.004 --before 0.016 --after 0.29 {upright}").stdout
       .contains("window: 1.98 s to 2.29 s, 32 samples\n")
-    expect run_upright("in --pick 2 --before 1e308 --after 1e308").stdout
+    expect run_command("in --pick 2 --before 1e308 --after 1e308 {upright}").stdout
       .contains("window: 0 s to 2.99 s, 300 samples\n")
   })
 }
@@ -334,14 +342,15 @@ test "times go to the nearest sample, and the window is clipped to the record" w
 test "a window that won't do is refused with the reason" with scenarios {
   with_tool(() => {
     for pick in ["-0.01", "3", "1e308"] {
-      expect run_upright("in --pick {pick}") == failure(1, "the pick is outside the record")
+      expect run_command("in --pick {pick} {upright}")
+        == failure(1, "the pick is outside the record")
     }
 
-    expect run_upright("in --pick 2.99")
+    expect run_command("in --pick 2.99 {upright}")
       == failure(1, "the window holds 6 of the record's samples, but the minimum is 10")
-    expect run_upright("in --pick 2 --min-samples 57")
+    expect run_command("in --pick 2 --min-samples 57 {upright}")
       == failure(1, "the window holds 56 of the record's samples, but the minimum is 57")
-    expect run_upright("in --pick 2 --before 0 --after 0 --min-samples 1")
+    expect run_command("in --pick 2 --before 0 --after 0 --min-samples 1 {upright}")
       == failure(1, "the window doesn't start before it ends: it's a single sample")
   })
 }
@@ -356,7 +365,7 @@ test "an option that's out of range exits with 2, and is named" with scenarios {
     ("--tilt-toward", "361"),
   )
   with_tool(() => {
-    outcome = run_upright("in --pick 2 {option} {value}")
+    outcome = run_command("in --pick 2 {option} {value} {upright}")
     expect outcome.exit_code == 2 and outcome.stderr.contains(option)
   })
 }
@@ -375,9 +384,9 @@ test "a tilt is from 0 to 180, and an azimuth from -360 to 360" with scenarios {
 
 test "the plots go to particle-motion.svg, or where --plot says" with scenarios {
   with_tool(() => {
-    expect run_upright("in --pick 2 --plot other.svg").exit_code == 0
+    expect run_command("in --pick 2 --plot other.svg {upright}").exit_code == 0
     expect read_file("particle-motion.svg") is none
-    expect run_upright("in --pick 2").exit_code == 0
+    expect run_command("in --pick 2 {upright}").exit_code == 0
     expect read_file("other.svg") is some(svg)
       and svg.contains("Back azimuth 57.3°, incidence 30.0°")
     expect read_file("particle-motion.svg") == read_file("other.svg")
@@ -386,9 +395,9 @@ test "the plots go to particle-motion.svg, or where --plot says" with scenarios 
 
 test "a refused run writes no plots, and the record is never overwritten" with scenarios {
   with_tool(() => {
-    expect run_upright("in --pick 9").exit_code == 1
+    expect run_command("in --pick 9 {upright}").exit_code == 1
     expect read_file("particle-motion.svg") is none
-    expect run_upright("in --pick 2 --plot ./in")
+    expect run_command("in --pick 2 --plot ./in {upright}")
       == failure(2, "the plots would overwrite the record")
     expect read_file("in") == Quake {}.file()
   })
@@ -424,7 +433,7 @@ const steep_push =
   "{quiet}, 50 -2 0, 100 -4 0, -50 2 0, -100 4 0, 50 -2 0, -50 2 0" + ", 0 0 0".repeat(4)
 
 test "the plots don't overwrite a record in another format, or a station's file" with scenarios {
-  input = short_record(steep_push)
+  input = sample_file(10.0, steep_push)
   (source, name, contents) = each(
     ("-", "r.csv", input.replace("rate 10", "Z H1 H2").replace(" ", ",")),
     ("r.txt", "station.xml", "<?xml version=\"1.0\"?>\n<FDSNStationXML/>\n"),
@@ -450,7 +459,7 @@ test "a clean steep wave is located, and its plots replace an older picture" wit
     """
   with_tool(() => {
     write_file("particle-motion.svg", "<svg xmlns=\"http://www.w3.org/2000/svg\"></svg>\n")
-    expect run_short(steep_push) == CommandResult { stdout }
+    expect run_on(sample_file(10.0, steep_push), short_window) == CommandResult { stdout }
     expect read_file("particle-motion.svg") is some(svg) and svg.contains("Back azimuth 0.0°")
   })
 }
@@ -459,8 +468,9 @@ test "an older picture is replaced only by a run that isn't refused" with scenar
   older = each("", "<svg", "<svg/>")
   with_tool(() => {
     write_file("particle-motion.svg", older)
-    expect run_upright("in --pick 9").exit_code == 1 and read_file("particle-motion.svg") == older
-    expect run_upright("in --pick 2").exit_code == 0
+    expect run_command("in --pick 9 {upright}").exit_code == 1
+      and read_file("particle-motion.svg") == older
+    expect run_command("in --pick 2 {upright}").exit_code == 0
     expect read_file("particle-motion.svg") is some(svg) and svg.contains("Back azimuth 57.3°")
   })
 }
@@ -469,9 +479,9 @@ test "any other file is kept, but a refused record or window is reported first" 
   older = each("# note\n", "notes\nrate 100\n", "\n", "<sv", "<SVG/>", " <svg/>", "\u{feff}<svg/>")
   with_tool(() => {
     write_file("particle-motion.svg", older)
-    expect run_upright("- --pick 2") == failure(2, "the record has no samples")
-    expect run_upright("in --pick 9") == failure(1, "the pick is outside the record")
-    expect run_upright("in --pick 2") == failure(2, not_a_picture)
+    expect run_command("- --pick 2 {upright}") == failure(2, "the record has no samples")
+    expect run_command("in --pick 9 {upright}") == failure(1, "the pick is outside the record")
+    expect run_command("in --pick 2 {upright}") == failure(2, not_a_picture)
     expect read_file("particle-motion.svg") == older
   })
 }
@@ -506,7 +516,7 @@ test "whatever a file holds and is called, it's replaced only if it's empty or s
 
 test "plots that can't be saved exit with 3" with scenarios {
   with_tool(() => {
-    outcome = run_upright("in --pick 2 --plot missing/plot.svg")
+    outcome = run_command("in --pick 2 --plot missing/plot.svg {upright}")
     expect outcome.exit_code == 3 and outcome.stdout == ""
   })
 }
@@ -523,16 +533,6 @@ test "two runs at once leave the plots of one or the other" with scenarios {
   with_tool(() => check_concurrent("{command} --after 2", "{command} --after 3"))
 }
 
-// Runs the command on a record in which commas stand for line breaks.
-fn run_on(contents: Str, options: Str) -> CommandResult {
-  write_file("r.txt", contents.replace(", ", "\n"))
-  run_command("r.txt {options}")
-}
-
-fn run_microseism(options: Str, contents: Str = records.microseism) -> CommandResult {
-  run_command("- --tilt 12 --azimuth 140 {options}", input: contents)
-}
-
 test "with no filter, the microseism's direction is found" with scenarios {
   stdout = """
     back azimuth: 3166 tenths of a degree (316.6°)
@@ -544,7 +544,7 @@ test "with no filter, the microseism's direction is found" with scenarios {
 
     """
   with_tool(() => {
-    expect run_microseism("--pick 4") == CommandResult { stdout }
+    expect run_on(microseism, "--pick 4 {tilted}") == CommandResult { stdout }
   })
 }
 
@@ -559,12 +559,12 @@ test "a high-pass finds the P wave under it, whatever follows the window" with s
     filter: high-pass 2 Hz
 
     """
-  lines = records.microseism.lines()
+  lines = microseism.lines()
   spikes = List.filled_by(9, index => "{9_000_000 - index % 2 * 18_000_000} -7000000 8000000\n")
   spoiled = lines[..lines.size - 9].join("\n") + "\n" + spikes.join("")
-  contents = each(records.microseism, spoiled[..])
+  contents = each(microseism, spoiled[..])
   with_tool(() => {
-    expect run_microseism("--pick 4 --highpass 2", contents) == CommandResult { stdout }
+    expect run_on(contents, "--pick 4 --highpass 2 {tilted}") == CommandResult { stdout }
   })
 }
 
@@ -580,8 +580,9 @@ test "the window and the noise are clipped to where the filter has settled" with
 
     """
   with_tool(() => {
-    expect run_microseism("--pick 4 --highpass 0.8 --before 1") == CommandResult { stdout }
-    expect run_microseism("--pick 4 --highpass 0.8 --before 1 --min-samples 32")
+    expect run_on(microseism, "--pick 4 --highpass 0.8 --before 1 {tilted}")
+      == CommandResult { stdout }
+    expect run_on(microseism, "--pick 4 --highpass 0.8 --before 1 --min-samples 32 {tilted}")
       == failure(1, "the window holds 31 of the record's samples, but the minimum is 32")
   })
 }
@@ -608,15 +609,15 @@ test "a pick on a settling sample is refused, by the lowest corner" with scenari
     "the pick is too early: the filter takes 3 seconds divided by its lowest corner to settle"
   corners = each("--highpass 1", "--lowpass 1", "--highpass 1 --lowpass 10")
   with_tool(() => {
-    expect run_microseism("--pick 2.975 {corners}") == failure(1, reason)
+    expect run_on(microseism, "--pick 2.975 {corners} {tilted}") == failure(1, reason)
     expect read_file("particle-motion.svg") is none
-    expect run_microseism("--pick 4 --highpass 5e-324") == failure(1, reason)
-    expect run_microseism("--pick 4.75 --lowpass 0.1")
+    expect run_on(microseism, "--pick 4 --highpass 5e-324 {tilted}") == failure(1, reason)
+    expect run_on(microseism, "--pick 4.75 --lowpass 0.1 {tilted}")
       == failure(1, "the pick is outside the record")
 
     // The noise needs two samples that have settled.
     for pick in ["3", "3.025", "3.05"] {
-      stdout = run_microseism("--pick {pick} {corners}").stdout
+      stdout = run_on(microseism, "--pick {pick} {corners} {tilted}").stdout
       expect stdout.contains("window: 3 s to ")
       expect stdout.contains("the noise can't be measured") == (pick != "3.05")
     }
@@ -625,10 +626,10 @@ test "a pick on a settling sample is refused, by the lowest corner" with scenari
 
 test "a settling time of just half a sample over is rounded up" with scenarios {
   // At 30 samples a second, 3 / 7.2 seconds is 12.5 samples.
-  contents = records.microseism.replace("rate 40", "rate 30")
+  contents = microseism.replace("rate 40", "rate 30")
   with_tool(() => {
-    expect run_microseism("--pick 0.4 --lowpass 7.2", contents).stderr.contains("settle")
-    expect run_microseism("--pick 0.433 --lowpass 7.2", contents).exit_code == 0
+    expect run_on(contents, "--pick 0.4 --lowpass 7.2 {tilted}").stderr.contains("settle")
+    expect run_on(contents, "--pick 0.433 --lowpass 7.2 {tilted}").exit_code == 0
   })
 }
 
@@ -644,7 +645,7 @@ test "a bad corner exits with 2, ahead of any refusal of the pick or the window"
   )
   with_tool(() => {
     for request in ["--pick 4", "--pick 1e308", "--pick 0", "--pick 4 --min-samples 99"] {
-      outcome = run_microseism("{request} {corners}")
+      outcome = run_on(microseism, "{request} {corners} {tilted}")
       expect outcome.exit_code == 2 and outcome.stdout == "" and outcome.stderr.contains("corner")
     }
 
@@ -654,7 +655,8 @@ test "a bad corner exits with 2, ahead of any refusal of the pick or the window"
 
 test "a report with two candidates ends with the corners too, to four digits" with scenarios {
   with_tool(() => {
-    stdout = run_microseism("--pick 4 --noise 0 --highpass 1.23456 --lowpass 12.0").stdout
+    stdout =
+      run_on(microseism, "--pick 4 --noise 0 --highpass 1.23456 --lowpass 12.0 {tilted}").stdout
     expect stdout.starts_with("back azimuth: not chosen")
     expect stdout.ends_with(" samples\nfilter: high-pass 1.235 Hz, low-pass 12 Hz\n")
   })
@@ -693,23 +695,18 @@ test "the plots show the report's line on the filter, if it has one" with scenar
     ("--highpass 1.5 --lowpass 5", "high-pass 1.5 Hz, low-pass 5 Hz"),
   )
   with_tool(() => {
-    expect run_microseism("--pick 4 {options}").stdout.ends_with("\nfilter: {line}\n")
+    expect run_on(microseism, "--pick 4 {options} {tilted}").stdout.ends_with("\nfilter: {line}\n")
     expect read_file("particle-motion.svg") is some(svg) and svg.count(">filter: {line}<") == 1
-    expect run_microseism("--pick 4").exit_code == 0
+    expect run_on(microseism, "--pick 4 {tilted}").exit_code == 0
     expect read_file("particle-motion.svg") is some(svg) and not svg.contains("filter")
   })
 }
 
 const rotated_comment = "# Rotated to vertical, north and east.\n"
 
-// Runs the command on the owner's record in meters, which has a comment of its own.
-fn run_in_meters(options: Str) -> CommandResult {
-  write_file(
-    "r.txt",
-    "# Borehole 2, in meters a second.\n{records.in_meters.replace(", ", "\n")}\n",
-  )
-  run_command("r.txt --pick 1.008 --tilt 18 --tilt-toward 200 {options}")
-}
+// The record in meters, with a comment of its own, and all of its options but the azimuth.
+const commented = "# Borehole 2, in meters a second.\n" + records.in_meters
+const commented_options = "--pick 1.008 --tilt 18 --tilt-toward 200"
 
 test "the rotated record reads back to the same report, and the next run replaces it"
     with scenarios {
@@ -733,8 +730,9 @@ test "the rotated record reads back to the same report, and the next run replace
     """
   with_tool(() => {
     for (azimuth, stdout) in [(57, first), (75, second)] {
-      expect run_in_meters("--azimuth {azimuth} --rotated zne.txt") == CommandResult { stdout }
-      expect run_upright("zne.txt --pick 1.008") == CommandResult { stdout }
+      expect run_on(commented, "{commented_options} --azimuth {azimuth} --rotated zne.txt")
+        == CommandResult { stdout }
+      expect run_command("zne.txt --pick 1.008 {upright}") == CommandResult { stdout }
       expect read_file("zne.txt") is some(saved)
         and saved.starts_with("{rotated_comment}rate 62.5\n")
         and saved.count("\n") == 2 + 110
@@ -757,19 +755,19 @@ test "the rotated record isn't filtered, so other corners can be tried on it" wi
 
     """
   with_tool(() => {
-    expect run_microseism("--pick 3.8 --highpass 2 --rotated ground.txt")
+    expect run_command("- --pick 3.8 --highpass 2 --rotated ground.txt {tilted}", input: microseism)
       == CommandResult { stdout }
-    expect run_upright("ground.txt --pick 4") == run_microseism("--pick 4")
-    expect run_upright("ground.txt --pick 3.8 --highpass 2") == CommandResult { stdout }
+    expect run_command("ground.txt --pick 4 {upright}") == run_on(microseism, "--pick 4 {tilted}")
+    expect run_command("ground.txt --pick 3.8 --highpass 2 {upright}") == CommandResult { stdout }
   })
 }
 
 test "the rotated record keeps its offset, its settling samples and all outside the window"
     with scenarios {
   options = each("", "--highpass 2", "--lowpass 6")
-  samples = records.microseism.lines().filter(line => not line.starts_with("#"))
+  samples = microseism.lines().filter(line => not line.starts_with("#"))
   with_tool(() => {
-    outcome = run_command("- --pick 4 {upright} {options} --rotated z", input: records.microseism)
+    outcome = run_command("- --pick 4 {upright} {options} --rotated z", input: microseism)
     expect outcome.exit_code == 0 and read_file("z") == "{rotated_comment}{samples.join("\n")}\n"
   })
 }
@@ -795,7 +793,7 @@ test "--rotated changes neither the report nor the plots, and reads back, howeve
     plain = run_command("{command} --plot plain.svg")
     expect plain.exit_code == 0 and run_command("{command} --rotated z") == plain
     expect read_file("particle-motion.svg") == read_file("plain.svg")
-    expect run_upright("z {request}") == plain
+    expect run_command("z {request} {upright}") == plain
   })
 }
 
@@ -803,7 +801,8 @@ test "a rotated record that can't be saved exits with 3, with no report or plots
   (name, reason) =
     each(("missing/zne.txt", "no such file or folder"), ("in/z", "it isn't a folder"))
   with_tool(() => {
-    expect run_in_meters("--azimuth 75 --rotated {name}") == failure(3, "\"{name}\": {reason}")
+    expect run_on(commented, "{commented_options} --azimuth 75 --rotated {name}")
+      == failure(3, "\"{name}\": {reason}")
     expect read_file("particle-motion.svg") is none
   })
 }
@@ -812,9 +811,9 @@ test "a refused run leaves the last rotated record" with scenarios {
   older = "{rotated_comment}rate 1\n1 2 3\n"
   with_tool(() => {
     write_file("z", older)
-    expect run_upright("in --pick 9 --rotated z").exit_code == 1
-    expect run_upright("in --pick 2 --lowpass 50 --rotated z").exit_code == 2
-    expect run_upright("in --pick 2 --plot weak --rotated z") == failure(2, not_a_picture)
+    expect run_command("in --pick 9 --rotated z {upright}").exit_code == 1
+    expect run_command("in --pick 2 --lowpass 50 --rotated z {upright}").exit_code == 2
+    expect run_command("in --pick 2 --plot weak --rotated z {upright}") == failure(2, not_a_picture)
     expect read_file("z") == older
   })
 }
@@ -884,7 +883,7 @@ test "the plots and the rotated record can't be one file, whether or not it's th
   older: Str? = each(none, "", "<svg/>")
   with_tool(() => {
     if older is some(contents) { write_file(name, contents) }
-    expect run_upright("in --pick 2 {options}")
+    expect run_command("in --pick 2 {options} {upright}")
       == failure(2, "the plots would overwrite the file that --rotated saves")
     expect read_file(name) == older
   })
@@ -914,7 +913,7 @@ test "the last run's file is replaced only if the record is named" with scenario
       expect outcome == failure(2, may_be_the_record) and read_file("z") == older
     } else {
       expect outcome.exit_code == 0
-      expect run_upright("z --pick 2").stdout.starts_with("back azimuth: 1473 tenths")
+      expect run_command("z --pick 2 {upright}").stdout.starts_with("back azimuth: 1473 tenths")
     }
   })
 }
@@ -931,13 +930,13 @@ test "a rotated value that's too large to read isn't saved, even outside the win
       == wont_read_back("a rotated value isn't from -1e300 to 1e300")
     expect read_file("z") is none and read_file("particle-motion.svg") is none
     expect run_command("- --pick 2 --tilt 0 --azimuth 90 --rotated z", input: input).exit_code == 0
-    expect run_upright("z --pick 2").stdout.starts_with("back azimuth: 1473 tenths")
+    expect run_command("z --pick 2 {upright}").stdout.starts_with("back azimuth: 1473 tenths")
   })
 }
 
 // The microseism's record, in whole counts, with an offset on each component.
 fn offset_microseism(offset: Int) -> Text {
-  samples = records.microseism.lines().filter(line => line.bytes[0] is not '#' | 'r')
+  samples = microseism.lines().filter(line => line.bytes[0] is not '#' | 'r')
   "rate 40\n"
     + samples
       .map(line => {
@@ -949,14 +948,14 @@ fn offset_microseism(offset: Int) -> Text {
 test "nor is a record whose offset would round its filtered answer away" with scenarios {
   input = offset_microseism(1_000_000_000_000_000)
   with_tool(() => {
-    expect run_microseism("--pick 4 --highpass 2", input).stdout.starts_with("back azimuth: 601 ")
-    expect run_microseism("--pick 4 --highpass 2 --rotated z", input)
+    expect run_on(input, "--pick 4 --highpass 2 {tilted}").stdout.starts_with("back azimuth: 601 ")
+    expect run_command("- --pick 4 --highpass 2 --rotated z {tilted}", input: input)
       == wont_read_back("with this filter, rounding would change the answer")
     expect read_file("z") is none
 
     // With no filter, both runs analyze the very same samples.
-    outcome = run_microseism("--pick 4 --rotated z", input)
-    expect outcome.exit_code == 0 and run_upright("z --pick 4") == outcome
+    outcome = run_command("- --pick 4 --rotated z {tilted}", input: input)
+    expect outcome.exit_code == 0 and run_command("z --pick 4 {upright}") == outcome
   })
 }
 
@@ -987,15 +986,14 @@ test "nor is one whose angle is halfway between two tenths, and no offset is bla
 test "but a 32-bit digitizer's offset doesn't stop a filtered run from saving" (offset: i32)
     with scenarios {
   with_tool(() => {
-    outcome = run_microseism("--pick 4 --highpass 2 --rotated z", offset_microseism(offset))
+    outcome =
+      run_command("- --pick 4 --highpass 2 --rotated z {tilted}", input: offset_microseism(offset))
     expect outcome.stdout.starts_with("back azimuth: 601 ")
-    expect run_upright("z --pick 4 --highpass 2") == outcome
+    expect run_command("z --pick 4 --highpass 2 {upright}") == outcome
   })
 }
 
-const upright_quake = records.upright_quake.replace(", ", "\n") + "\n"
-
-// What's printed for that record, at this back azimuth.
+// What's printed for `upright_quake`, at this back azimuth.
 fn upright_quake_report(bearing: Str) -> CommandResult {
   stdout = """
     back azimuth: {bearing}
@@ -1018,14 +1016,15 @@ test "a rotated record isn't overwritten when only a part of it is piped in" wit
     expect outcome.exit_code == 2 and outcome.stdout == ""
     expect outcome.stderr.contains("would overwrite")
     expect read_file("zne.txt") == contents and read_file("particle-motion.svg") is none
-    expect run_upright("zne.txt --pick 1") == upright_quake_report("567 tenths of a degree (56.7°)")
+    expect run_command("zne.txt --pick 1 {upright}")
+      == upright_quake_report("567 tenths of a degree (56.7°)")
   })
 }
 
 test "a rotated record isn't rotated twice, unless its comment is deleted" with scenarios {
   with_tool(() => {
     write_file("zne.txt", "{rotated_comment}{upright_quake}")
-    outcome = run_command("zne.txt --pick 1 --tilt 12 --azimuth 140")
+    outcome = run_command("zne.txt --pick 1 {tilted}")
     expect outcome.exit_code == 2 and outcome.stdout == ""
     expect outcome.stderr.contains("already rotated")
     expect run_command("- --pick 1 --tilt 0 --azimuth 5 --rotated turned.txt", input: upright_quake)
@@ -1077,18 +1076,17 @@ test "a filter finds no bearing in a gap" with scenarios {
     (records.before_fast_gap, 5000, "--pick 49 --lowpass 40"),
   )
   with_tool(() => {
-    expect run_on(start + ", 0 0 0".repeat(zeros), "{request} --tilt 12 --azimuth 140")
+    expect run_on(start + "0 0 0\n".repeat(zeros), "{request} {tilted}")
       == failure(1, "the ground doesn't move in the window")
     expect read_file("particle-motion.svg") is none
   })
 }
 
-// The same earthquake in meters, with another fill value.
+// `late_quake` in meters, with another fill value.
 fn late_quake_in_meters() -> Text {
-  samples = records.late_quake.replace(", ", "\n")
-    .lines()[2..]
-    .map(line => line.words().map(word => "{word}e-10").join(" "))
-  "rate 25\n-12345 -12345 -12345\n" + samples.join("\n")
+  samples =
+    records.late_quake.lines()[2..].map(line => line.words().map(word => "{word}e-10").join(" "))
+  sample_file(25.0, "-12345 -12345 -12345\n" + samples.join("\n"))
 }
 
 test "a fill value in the first sample doesn't spoil an earthquake much later" with scenarios {
@@ -1114,7 +1112,7 @@ test "a fill value in the first sample doesn't spoil an earthquake much later" w
     filter: high-pass 2 Hz
 
     """
-  options = "--tilt 12 --azimuth 140 --highpass 2 {each("", "--rotated z")}"
+  options = "{tilted} --highpass 2 {each("", "--rotated z")}"
   with_tool(() => {
     expect run_on(records.late_quake, "--pick 25 {options}") == CommandResult { stdout: chosen }
     expect run_on(late_quake_in_meters(), "--pick 24.72 {options}")

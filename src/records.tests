@@ -1,11 +1,15 @@
 // The owner's records.
 
+// Returns a sample file. To keep them short, `samples` may have a comma in place of any line break.
+pub fn sample_file(rate: F64, samples: Str) -> Text {
+  "rate {rate}\n" + samples.replace(", ", "\n") + "\n"
+}
+
 // A P wave at 4 s, under a much larger microseism.
 pub const microseism: Str = embed "../examples/microseism.txt"
 
-// A P wave at 1.6 s, under a hum and a large offset. Commas stand for line breaks.
-pub const hum = """
-  rate 50
+// A P wave at 1.6 s, under a hum and a large offset.
+pub const hum = sample_file(50.0, """
   -19839 15152 40066, -20202 15036 39828, -19943 14804 40120, -19852 15168 40040
   -20205 15014 39835, -19925 14821 40137, -19877 15186 40022, -20212 14982 39842
   -19895 14831 40149, -19896 15198 39998, -20211 14960 39853, -19876 14849 40160
@@ -35,11 +39,10 @@ pub const hum = """
   -20213 15020 39831, -19917 14818 40135, -19871 15171 40027, -20205 14970 39842
   -19887 14814 40149, -19892 15179 40000, -20203 14943 39858, -19868 14834 40161
   -19920 15195 39978, -20206 14930 39866, -19860 14871 40167
-  """
+  """)
 
 // A weak P wave at 3 s, between a slow swell and noise.
-pub const weak_wave = """
-  rate 50
+pub const weak_wave = sample_file(50.0, """
   90 -20 24, 92 -25 19, 100 -33 18, 103 -35 21, 97 -33 5, 85 -32 10, 95 -32 10, 98 -30 13
   103 -38 8, 100 -40 4, 96 -36 1, 97 -38 3, 100 -34 12, 100 -37 5, 101 -36 0, 110 -36 -3
   108 -46 0, 103 -46 1, 105 -41 -10, 93 -38 -17, 102 -51 -14, 95 -38 -5, 96 -46 -12, 102 -45 -16
@@ -64,11 +67,10 @@ pub const weak_wave = """
   116 191 -53, 115 195 -61, 115 191 -59, 125 186 -58, 122 198 -60, 120 198 -57, 128 196 -57
   117 196 -53, 119 190 -53, 122 195 -49, 120 195 -48, 126 195 -47, 123 196 -51, 124 195 -55
   132 189 -47, 138 188 -48, 140 197 -46
-  """
+  """)
 
-// A P wave at 1.008 s, in meters a second and with an offset. Commas stand for line breaks.
-pub const in_meters = """
-  rate 62.5
+// A P wave at 1.008 s, in meters a second and with an offset.
+pub const in_meters = sample_file(62.5, """
   3999999e-9 -2499998e-9 1200000e-9, 3999999e-9 -2500007e-9 1200000e-9
   4000001e-9 -2500006e-9 1200005e-9, 4000005e-9 -2499999e-9 1200006e-9
   4000001e-9 -2499999e-9 1200001e-9, 4000001e-9 -2500000e-9 1199996e-9
@@ -124,11 +126,10 @@ pub const in_meters = """
   3999980e-9 -2500018e-9 1200015e-9, 3999990e-9 -2500007e-9 1200008e-9
   4000001e-9 -2500002e-9 1200002e-9, 4000006e-9 -2500000e-9 1199995e-9
   4000012e-9 -2499994e-9 1199990e-9, 4000015e-9 -2499987e-9 1199984e-9
-  """
+  """)
 
-// A P wave at 1 s, as up, north and east. Commas stand for line breaks.
-pub const upright_quake = """
-  rate 40
+// A P wave at 1 s, as up, north and east.
+pub const upright_quake = sample_file(40.0, """
   3 2 -4, -7 -2 1, 0 3 -2, 9 3 10, 1 -1 -4, 4 5 1, 2 -1 -2, -1 -9 -5, 0 1 5, 3 2 0, -11 0 -4
   2 -1 -2, -3 -1 -10, -8 6 2, -2 -2 -2, 16 3 0, -3 -12 1, 7 5 1, -3 -6 0, -2 -6 8, -5 -3 -12
   8 -1 0, 1 -4 -3, 1 -4 2, 6 4 7, 5 9 1, 2 -5 -1, -4 0 -5, 2 13 -4, 3 3 -4, -2 -3 2, -3 13 4
@@ -137,11 +138,10 @@ pub const upright_quake = """
   -213 74 110, -4 -5 -2, 187 -61 -96, 265 -96 -147, 246 -77 -127, 133 -40 -72, 9 -1 -7, -117 39 56
   -180 58 88, -159 56 82, -94 36 50, -6 1 9, 79 -31 -33, 128 -39 -72, 99 -27 -57, 64 -18 -31
   9 1 3, -49 19 40, -82 20 46, -76 25 32, -35 14 25, -3 0 -11, 38 -9 -17
-  """
+  """)
 
 // What comes before a gap, at 20 samples a second and with an offset.
-pub const before_slow_gap = """
-  rate 20
+pub const before_slow_gap = sample_file(20.0, """
   3997 -2502 1199, 4006 -2500 1206, 3996 -2503 1202, 4003 -2499 1194, 4002 -2507 1196
   3998 -2499 1205, 3993 -2500 1198, 3989 -2500 1203, 3997 -2494 1196, 4003 -2492 1205
   3994 -2507 1196, 3999 -2502 1204, 4000 -2492 1192, 4000 -2502 1198, 4002 -2497 1193
@@ -150,22 +150,20 @@ pub const before_slow_gap = """
   3677 -2404 1000, 3843 -2451 1095, 4078 -2523 1248, 4185 -2563 1325, 4130 -2537 1282
   4000 -2489 1195, 3889 -2476 1136, 3904 -2471 1138, 3971 -2485 1186, 4050 -2505 1219
   4054 -2518 1234, 4038 -2504 1220, 3988 -2489 1200, 3959 -2485 1176, 3973 -2497 1175
-  """
+  """)
 
-// The same at 100, with no offset.
-pub const before_fast_gap = """
-  rate 100
+// What comes before a gap, at 100 samples a second and with no offset.
+pub const before_fast_gap = sample_file(100.0, """
   5 -1 2, 6 1 -9, 0 5 -3, 0 5 -5, 5 2 -2, 0 -3 -5, -5 -6 -6, 1 2 1, -1 0 -5, 5 -6 -1, -2 7 -2
   215 -69 135, 405 -114 252, 538 -160 351, 606 -171 390, 624 -188 412, 576 -177 374, 472 -131 302
   333 -102 223, 165 -57 98, -3 -5 -2, -148 49 -95, -282 81 -193, -392 116 -252, -439 132 -286
   -448 128 -288, -414 125 -257, -342 96 -221, -246 73 -167, -123 33 -79, 4 0 -2, 113 -32 76
   204 -59 137, 289 -81 168, 308 -86 199, 325 -98 206, 285 -91 195, 243 -71 160, 167 -47 119
   88 -26 61
-  """
+  """)
 
 // A P wave at 25 s, in a record whose first sample is a fill value.
-pub const late_quake = """
-  rate 25
+pub const late_quake = sample_file(25.0, """
   1e20 1e20 1e20, 1 9 -1, 5 -11 -7, -2 9 5, -3 2 -13, -5 7 -7, -5 9 0, 4 8 4, -1 1 -2, 8 -8 0
   7 -3 -5, -2 4 2, 7 -3 -3, 1 -3 0, 2 7 6, 6 3 -7, 7 -5 6, 2 8 1, -1 -3 -1, -5 -6 -5, 0 -2 1
   0 5 4, 1 -2 10, -3 0 -5, 3 4 1, -1 -1 -4, -5 1 -1, 3 -13 0, -3 1 4, -2 -4 -8, -1 -1 -3, -2 2 -2
@@ -227,4 +225,4 @@ pub const late_quake = """
   195 -54 132, 250 -76 153, 80 -27 55, -119 27 -68, -169 48 -107, -69 30 -42, 61 -21 39
   109 -41 68, 62 -15 43, -24 7 -28, -72 29 -59, -51 10 -32, 9 -11 8, 57 -19 31, 38 -16 26, 2 4 0
   -30 9 -20, -27 0 -23
-  """
+  """)
