@@ -57,7 +57,7 @@ test "horizontal motion decides nothing, even with no noise" {
     == Direction { answer: :undecided(100, 1900, :level), incidence: 900 }
 }
 
-test "nor does a first motion of zero" {
+test "a first motion of zero decides nothing" {
   expect resolve(clean(ray(10.0, 30.0)), first(motion.still, 0.0)).answer
     == :undecided(100, 1900, :no_swing)
 }

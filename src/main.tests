@@ -403,7 +403,7 @@ test "a refused run writes no plots, and the record is never overwritten" with s
   })
 }
 
-test "a record that's piped in isn't overwritten either" with scenarios {
+test "the plots don't overwrite a record that's piped in" with scenarios {
   contents = "{each("", "# station BH1\n\n")}{Quake {}.file()}"
   (name, option) = each(("record", "--plot record"), ("particle-motion.svg", ""))
   with_tool(() => {
@@ -415,7 +415,7 @@ test "a record that's piped in isn't overwritten either" with scenarios {
 }
 
 // As in `fetch | tee record | backazimuth - --plot record`.
-test "nor is a record that's saved while it's being piped in" with scenarios {
+test "the plots don't overwrite a record that's saved while it's being piped in" with scenarios {
   contents = Quake {}.file()
   with_tool(() => {
     tool = start_command("- --pick 2 --plot record {upright}")
@@ -475,7 +475,8 @@ test "an older picture is replaced only by a run that isn't refused" with scenar
   })
 }
 
-test "any other file is kept, but a refused record or window is reported first" with scenarios {
+test "a file that isn't a picture is kept, but a refused record or window is reported first"
+    with scenarios {
   older = each("# note\n", "notes\nrate 100\n", "\n", "<sv", "<SVG/>", " <svg/>", "\u{feff}<svg/>")
   with_tool(() => {
     write_file("particle-motion.svg", older)
@@ -489,7 +490,7 @@ test "any other file is kept, but a refused record or window is reported first" 
 type TagLength = Int where 0 <= it <= 4
 
 // The file is any bytes, with some or all of a picture's first four at their start or their end.
-test "whatever a file holds and is called, it's replaced only if it's empty or starts with <svg" (
+test "the plots replace a file only if it's empty or starts with <svg, whatever its name" (
   others: List<u8>,
   length: TagLength,
   is_tag_first: Bool,
@@ -548,7 +549,7 @@ test "with no filter, the microseism's direction is found" with scenarios {
   })
 }
 
-test "a high-pass finds the P wave under it, whatever follows the window" with scenarios {
+test "a high-pass finds the P wave under a microseism, whatever follows the window" with scenarios {
   stdout = """
     back azimuth: 601 tenths of a degree (60.1°)
     incidence: 298 tenths of a degree (29.8°)
@@ -653,7 +654,7 @@ test "a bad corner exits with 2, ahead of any refusal of the pick or the window"
   })
 }
 
-test "a report with two candidates ends with the corners too, to four digits" with scenarios {
+test "a report with two candidates ends with the filter's corners, to four digits" with scenarios {
   with_tool(() => {
     stdout =
       run_on(microseism, "--pick 4 --noise 0 --highpass 1.23456 --lowpass 12.0 {tilted}").stdout
@@ -681,7 +682,7 @@ test "a low-pass adds to the slack, so noise after a good pick isn't the first s
   })
 }
 
-test "the largest slack can be added to" with scenarios {
+test "a low-pass doesn't overflow the largest --pick-slack" with scenarios {
   with_tool(() => {
     expect run_on(records.weak_wave, "{weak_wave_band} --pick-slack {Int.max_value()}").stdout
       .contains("first motion: up 5.091 at 3.14 s\n")
@@ -889,7 +890,7 @@ test "the plots and the rotated record can't be one file, whether or not it's th
   })
 }
 
-test "a rotated record that's piped in isn't overwritten either" with scenarios {
+test "--rotated doesn't overwrite a rotated record that's piped in" with scenarios {
   contents = "{rotated_comment}{Quake {}.file()}"
   with_tool(() => {
     write_file("z", contents)
@@ -899,7 +900,7 @@ test "a rotated record that's piped in isn't overwritten either" with scenarios 
   })
 }
 
-test "the last run's file is replaced only if the record is named" with scenarios {
+test "--rotated replaces the last run's file only if the record is named" with scenarios {
   // With a first azimuth of 0, that file has just the record's samples.
   (source, first_azimuth) = (each("r.txt", "-"), each(0, 40))
   input = Quake {}.file()
@@ -945,7 +946,7 @@ fn offset_microseism(offset: Int) -> Text {
       .join("\n")
 }
 
-test "nor is a record whose offset would round its filtered answer away" with scenarios {
+test "--rotated saves nothing if an offset would round the filtered answer away" with scenarios {
   input = offset_microseism(1_000_000_000_000_000)
   with_tool(() => {
     expect run_on(input, "--pick 4 --highpass 2 {tilted}").stdout.starts_with("back azimuth: 601 ")
@@ -959,7 +960,7 @@ test "nor is a record whose offset would round its filtered answer away" with sc
   })
 }
 
-test "nor is one whose angle is halfway between two tenths, and no offset is blamed"
+test "--rotated saves nothing if rounding tips an angle between two tenths, and blames no offset"
     with scenarios {
   // H2 is dead, so the line's heading is the sensor's azimuth.
   input = Quake { noise: 2.0 }.file()
@@ -983,8 +984,9 @@ test "nor is one whose angle is halfway between two tenths, and no offset is bla
   })
 }
 
-test "but a 32-bit digitizer's offset doesn't stop a filtered run from saving" (offset: i32)
-    with scenarios {
+test "a 32-bit digitizer's offset doesn't stop a filtered run from saving the rotated record" (
+  offset: i32,
+) with scenarios {
   with_tool(() => {
     outcome =
       run_command("- --pick 4 --highpass 2 --rotated z {tilted}", input: offset_microseism(offset))
@@ -1057,7 +1059,7 @@ test "a rotated record gives its own answer, or is refused ahead of its pick and
   })
 }
 
-test "the comment counts as the first line only, however that ends" with scenarios {
+test "only a first line marks a record as rotated, however that line ends" with scenarios {
   (start, exit_code) = each(
     (rotated_comment.replace("\n", "\r\n"), 2),
     ("\u{feff}{rotated_comment}", 2),
