@@ -3,9 +3,11 @@
 // main_filtering.tests, main_rotated.tests and main_overwriting.tests.
 import server/scenarios { CommandResult, read_file, write_file, run_command }
 import ./quakes { Quake }
+import ./records
 
 pub const upright = "--tilt 0 --azimuth 0"
 pub const tilted = "--tilt 12 --azimuth 140"
+pub const upside_down = "--tilt 170 --azimuth -70 --tilt-toward 25"
 pub const rotated_comment = "# Rotated to vertical, north and east.\n"
 
 // The options for `weak_onset`, with all but its noise in the window.
@@ -76,6 +78,24 @@ test "the record comes from a file or standard input" with scenarios {
   with_tool(() => {
     expect run_command("in --pick 2 {upright}") == CommandResult { stdout }
     expect run_command("- --pick 2 {upright}", input: Quake {}.file()) == CommandResult { stdout }
+  })
+}
+
+test "a record may have tabs, comments and lines that end in CR LF" with scenarios {
+  stdout = """
+    back azimuth: 2432 tenths of a degree (243.2°)
+    incidence: 282 tenths of a degree (28.2°)
+    first motion: down 672 at 1.05 s
+    noise level: 9.159
+    rectilinearity: 1.000
+    window: 0.95 s to 1.5 s, 23 samples
+
+    """
+  var lines = records.overturned.lines()[1..].map(line => line.replace(" ", "\t"))
+  lines[40] += " # pick"
+  contents = "# Borehole 3\r\n\r\nrate 40  # Hz\r\n" + lines.join("\r\n") + "\r\n"
+  with_tool(() => {
+    expect run_on(contents, "--pick 1 {upside_down}") == CommandResult { stdout }
   })
 }
 

@@ -1,7 +1,7 @@
 // Tests the answers that the command gives with no filter, and its reasons for giving none.
 import server/scenarios { CommandResult, read_file, run_command }
 import ./angles { HeadingInTenths, WholeTilt, degrees }
-import ./main { failure, quiet, run_on, short_window, upright, weak_window, with_tool }
+import ./main { failure, quiet, run_on, short_window, upright, upside_down, weak_window, with_tool }
 import ./quakes { Quake }
 import ./records { sample_file }
 
@@ -168,6 +168,22 @@ test "a pick with no noise before it gives both candidates" with scenarios {
   })
 }
 
+test "with no noise measured, the report has no first motion or noise level" with scenarios {
+  stdout = """
+    back azimuth: not chosen, because the noise can't be measured from fewer than two samples before the pick
+    candidate: 632 tenths of a degree (63.2°)
+    candidate: 2432 tenths of a degree (243.2°)
+    incidence: 282 tenths of a degree (28.2°)
+    rectilinearity: 1.000
+    window: 0.95 s to 1.5 s, 23 samples
+
+    """
+  with_tool(() => {
+    expect run_on(records.overturned, "--pick 1 {upside_down} --noise 0")
+      == CommandResult { stdout }
+  })
+}
+
 test "a first motion below the noise gives both candidates" with scenarios {
   stdout = """
     back azimuth: not chosen, because the first motion is smaller than the noise
@@ -182,6 +198,25 @@ test "a first motion below the noise gives both candidates" with scenarios {
     """
   with_tool(() => {
     expect run_command("weak {weak_window} --pick-slack 0") == CommandResult { stdout }
+  })
+}
+
+test "horizontal motion gives both candidates, and no first motion" with scenarios {
+  wave = "0 30 40, 0 60 80, 0 -30 -40, 0 -60 -80, 0 30 40, 0 -30 -40"
+  input = sample_file(10.0, "0 0 0, ".repeat(4) + wave + ", 0 0 0".repeat(4))
+  stdout = """
+    back azimuth: not chosen, because the motion is horizontal, so there's no up or down to go by
+    candidate: 531 tenths of a degree (53.1°)
+    candidate: 2331 tenths of a degree (233.1°)
+    incidence: 900 tenths of a degree (90.0°)
+    first motion: none
+    noise level: 0
+    rectilinearity: 1.000
+    window: 0.4 s to 1.3 s, 10 samples
+
+    """
+  with_tool(() => {
+    expect run_command("- {short_window}", input: input) == CommandResult { stdout }
   })
 }
 

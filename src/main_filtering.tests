@@ -1,6 +1,6 @@
 // Tests the command with --highpass and --lowpass.
 import server/scenarios { CommandResult, read_file }
-import ./main { failure, run_on, tilted, with_tool }
+import ./main { failure, run_on, tilted, upright, with_tool }
 import ./records { microseism, sample_file }
 
 const weak_wave_band = "--pick 3 --tilt 8 --azimuth 75 --highpass 1.5 --lowpass 5"
@@ -63,6 +63,29 @@ test "a low-pass finds the P wave under a hum" with scenarios {
   with_tool(() => {
     expect run_on(records.hum, "--pick 1.6 --tilt 25 --azimuth 310 --lowpass 6")
       == CommandResult { stdout }
+  })
+}
+
+test "a high-pass doesn't leave the rounding of a steep drift in whole counts as motion"
+    with scenarios {
+  steps = List.filled(194, 0) + [50, 90, -50, -90, 30, -30]
+  samples = List.filled_by(steps.size, index => {
+    "{1_000_003 * index + 4 * steps[index]} {-3 * steps[index]} 0"
+  })
+
+  stdout = """
+    back azimuth: 0 tenths of a degree (0.0°)
+    incidence: 369 tenths of a degree (36.9°)
+    first motion: up 69.36 at 48.5 s
+    noise level: 0
+    rectilinearity: 1.000
+    window: 47.5 s to 49.75 s, 10 samples
+    filter: high-pass 0.5 Hz
+
+    """
+  with_tool(() => {
+    options = "--pick 47.5 {upright} --highpass 0.5 --after 2.5 --noise 10"
+    expect run_on(sample_file(4.0, samples.join("\n")), options) == CommandResult { stdout }
   })
 }
 

@@ -4,8 +4,8 @@ import server/scenarios {
   run_command, start_command,
 }
 import ./main {
-  failure, quiet, rotated_comment, run_on, short_window, upright, upright_quake_report, weak_onset,
-  weak_window, with_tool,
+  failure, quiet, rotated_comment, run_on, short_window, upright, upright_quake_report, upside_down,
+  weak_onset, weak_window, with_tool,
 }
 import ./quakes { Quake }
 import ./records { sample_file, upright_quake }
@@ -240,6 +240,25 @@ test "the plots and the rotated record can't be one file, whether or not it's th
     expect run_command("in --pick 2 {options} {upright}")
       == failure(2, "the plots would overwrite the file that --rotated saves")
     expect read_file(name) == older
+  })
+}
+
+// The order of the refusals.
+
+test "plots that would overwrite the record are refused ahead of its pick" with scenarios {
+  with_tool(() => {
+    expect run_on(records.overturned, "--pick 9 {upside_down} --plot ./r.txt")
+      == failure(2, "the plots would overwrite the record")
+  })
+}
+
+test "a window is refused ahead of two outputs that share a file" with scenarios {
+  options = "{upside_down} --plot out --rotated ./out"
+  with_tool(() => {
+    expect run_on(records.overturned, "--pick 1.65 {options}")
+      == failure(1, "the window holds 6 of the record's samples, but the minimum is 10")
+    expect run_on(records.overturned, "--pick 1 {options}")
+      == failure(2, "the plots would overwrite the file that --rotated saves")
   })
 }
 

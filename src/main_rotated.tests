@@ -239,3 +239,11 @@ test "only a first line marks a record as rotated, however that line ends" with 
     expect outcome.exit_code == exit_code
   })
 }
+
+test "a damaged line is reported ahead of a record that's already rotated" with scenarios {
+  input = "{rotated_comment}rate 40\n\n1 2 3\n4 5\n"
+  with_tool(() => {
+    expect run_command("- --pick 1 {tilted}", input: input)
+      == failure(2, "line 5: expected three numbers: Z, H1 and H2")
+  })
+}

@@ -226,3 +226,14 @@ pub const late_quake = sample_file(25.0, """
   109 -41 68, 62 -15 43, -24 7 -28, -72 29 -59, -51 10 -32, 9 -11 8, 57 -19 31, 38 -16 26, 2 4 0
   -30 9 -20, -27 0 -23
   """)
+
+// A P wave at 1 s, from a sensor that's nearly upside down.
+pub const overturned = sample_file(40.0, """
+  7 -6 -9, -2 -5 -2, 0 -4 -4, -2 -1 7, -3 -3 2, 2 3 0, -4 3 3, -2 0 -2, 6 -4 1, -1 -7 1, -2 2 1
+  0 9 3, 1 -4 4, 0 -1 -1, -6 8 -5, -7 6 2, -6 1 3, -4 -1 0, -5 10 3, 0 2 7, 5 0 0, 2 2 -4, 2 0 -4
+  0 -1 -6, -1 2 1, 5 3 -8, 9 3 3, 4 -2 1, -4 0 0, -4 1 11, 6 3 -2, 4 3 7, -1 -2 -1, -2 0 -4, 3 1 0
+  1 6 -3, -2 1 -2, 2 1 1, 3 4 8, 3 9 -7, -4 -3 -4, 467 141 314, 613 185 412, 395 118 274, 0 -2 3
+  -344 -107 -230, -445 -132 -295, -286 -95 -196, -1 3 1, 244 73 166, 315 98 210, 212 64 133, -1 -3 3
+  -174 -51 -118, -226 -79 -158, -139 -36 -93, -1 3 3, 120 42 88, 162 54 114, 99 33 72, 9 2 -3
+  -91 -21 -59, -112 -33 -80, -81 -28 -53, -6 0 2, 62 19 44, 81 26 61, 52 19 39, 3 -1 -1, -46 -19 -35
+  """)
