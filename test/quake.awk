@@ -19,21 +19,31 @@ function jitter() {
   return noise * (2 * seed / 2147483647 - 1)
 }
 
-function component(time, heading, slope) {
-  return pulse(time - 2, 5, 4) * cosine(57.3 + 180, 32, heading, slope) \
-    + pulse(time - 2.1, 12, 3) * cosine(57.3 + 90, 90, heading, slope) / 8 + jitter()
+# Works out how much of each wave a component sees. A day's record would be slow without this.
+function aim(component, heading, slope) {
+  p_share[component] = cosine(57.3 + 180, 32, heading, slope)
+  scattered_share[component] = cosine(57.3 + 90, 90, heading, slope) / 8
+}
+
+function reading(component, p, scattered) {
+  return p * p_share[component] + scattered * scattered_share[component] + jitter()
 }
 
 BEGIN {
   pi = atan2(0, -1)
   seed = 2027
+  aim("z", 140, 12)
+  aim("h1", 140, 102)
+  aim("h2", 230, 90)
   print "# A synthetic P wave at 2 s, from back azimuth 57.3 at incidence 32."
   print "# The sensor's azimuth is 140, and its tilt is 12. The columns are Z, H1 and H2."
   print "rate 100"
   for (i = 0; i < samples; i++) {
-    z = component(i / 100, 140, 12)
-    h1 = component(i / 100, 140, 102)
-    h2 = component(i / 100, 230, 90)
+    p = pulse(i / 100 - 2, 5, 4)
+    scattered = pulse(i / 100 - 2.1, 12, 3)
+    z = reading("z", p, scattered)
+    h1 = reading("h1", p, scattered)
+    h2 = reading("h2", p, scattered)
     printf "%.1f %.1f %.1f\n", z, h1, h2
   }
 }
