@@ -15,3 +15,5 @@ expect_exit() {
 expect_text() {
   grep -qF -- "$2" "$1" || { echo "expected '$2' in $1, but got: $(head -c 999 "$1")"; exit 1; }
 }
+
+expect_empty() { [ ! -s "$1" ] || { echo "$1 was written"; exit 1; }; }

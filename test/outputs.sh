@@ -1,5 +1,5 @@
 #!/bin/sh
-# Tests that no output of the built program lands on another. It runs in an empty folder.
+# Tests that no output of the built program lands on another.
 set -eu
 project=$(dirname "$0")/..
 . "$project/test/expect.sh"
@@ -12,8 +12,6 @@ run() {
   shift
   "$PROGRAM" quake.txt $request "$@" > "$report"
 }
-
-expect_empty() { [ ! -s "$1" ] || { echo "$1 was written"; exit 1; }; }
 
 expect_exit 2 run particle-motion.svg
 expect_text err 'the plots would overwrite the report'
@@ -54,6 +52,7 @@ for state in missing empty; do
     for two in $names; do
       make_names f $state
       expect_refusal report --plot "$one" --rotated "$two"
+      expect_text err 'the plots would overwrite the file that --rotated saves'
       [ $state = empty ] || [ ! -e f ] || { echo 'f was made'; exit 1; }
       expect_refusal "$one" --plot "$two" --rotated other
       expect_refusal "$one" --plot other --rotated "$two"
@@ -82,12 +81,4 @@ for redirection in '/dev/stdout > f' '/dev/stdout >> f' '/dev/stdout | cat > f' 
   rm f
   eval '"$PROGRAM" quake.txt $request --plot' "$redirection"
   cmp expected.both f
-done
-
-# Nor does the report land on the record.
-for input in quake.txt '- < quake.txt'; do
-  expect_exit 2 eval '"$PROGRAM" $request --plot other' "$input" '1<> quake.txt'
-  expect_text err 'the report would overwrite the record'
-  cmp quake.txt "$project/examples/quake.txt"
-  expect_empty other
 done

@@ -1,6 +1,6 @@
 #!/bin/bash
 # Tests that --rotated replaces nothing when the record comes from standard input or a pipe, by each
-# way that a shell has to send it. It runs in an empty folder.
+# way that a shell has to send it.
 set -eu
 project=$(dirname "$0")/..
 . "$project/test/expect.sh"
@@ -37,7 +37,7 @@ for edit in 'cat' 'head -n 280' 'head -n 2800' 'tail -n +2' 'sed 9d'; do
     cp saved.txt zne.txt
     exit_code=2
     eval "$route"
-    expect_text err 'would overwrite'
+    expect_text err 'would overwrite the record'
     cmp saved.txt zne.txt
     [ ! -s out ] && [ ! -e particle-motion.svg ] || { echo 'a refused run wrote something'; exit 1; }
 
