@@ -83,7 +83,7 @@ fn is_still(record: Record, span: Window) -> Bool {
 }
 
 // Returns the record's samples from `first` up to `end`, as vertical, north and east.
-fn rotated(record: Record, settings: Settings, first: Int, end: Int) -> List<Motion> {
+fn unfiltered(record: Record, settings: Settings, first: Int, end: Int) -> List<Motion> {
   claim result.size == end - first
   claim every offset, sample in result {
     identical(sample, settings.orientation.to_ground(record.readings[first + offset]))
@@ -144,7 +144,7 @@ fn filtered(record: Record, settings: Settings, first: Int, end: Int) -> List<Mo
 // stretches that start apart differ by an offset, so don't compare one's samples with the other's.
 fn samples(record: Record, settings: Settings, first: Int, end: Int) -> List<Motion> {
   if settings.corners.is_empty() {
-    rotated(record, settings, first, end)
+    unfiltered(record, settings, first, end)
   } else {
     filtered(record, settings, first, end)
   }

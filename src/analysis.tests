@@ -491,12 +491,12 @@ test "with any filter, a window is refused as still just when its readings don't
   seed: u64,
   one: Settled,
   other: Settled,
-  level: (i16, i16, i16),
+  stuck: (i16, i16, i16),
 ) {
   (high, low) = each_band(one, other)
   settings = late_pick(lying_sensor, as_corners(high, low))
   var ground = long_ground(seed)
-  for index in 43..=55 { ground[index] = [Int(level.0), Int(level.1), Int(level.2)] }
+  for index in 43..=55 { ground[index] = [Int(stuck.0), Int(stuck.1), Int(stuck.2)] }
   expect analyze(recorded(ground), settings) fails polarization.NoPolarization.no_motion
 
   // One count is enough, on any component and at either end.

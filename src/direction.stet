@@ -17,7 +17,7 @@ const max_misfit = 450
 pub table Doubt | message: Str {
   noise_unknown | "the noise can't be measured from fewer than two samples before the pick"
   below_noise   | "the first motion is smaller than the noise"
-  level         | "the motion is horizontal, so there's no up or down to go by"
+  horizontal    | "the motion is horizontal, so there's no up or down to go by"
   no_swing      | "the ground doesn't move up or down from the pick to the window's end"
   contradicted  | "the first motion and the window's motion disagree about where the source is"
   too_steep     | "the line of motion is too close to vertical for its scatter"
@@ -69,7 +69,7 @@ fn choose(
   axis = line.axis
   seen = first else return both(ahead, :noise_unknown)
   if seen.peak.up.abs() < seen.noise_level { return both(ahead, :below_noise) }
-  if incidence == 900 { return both(ahead, :level) }
+  if incidence == 900 { return both(ahead, :horizontal) }
   if seen.peak.up == 0.0 { return both(ahead, :no_swing) }
 
   // A later wave can drag the line far from the P wave's, but the first motion is the P wave's own.
@@ -77,14 +77,18 @@ fn choose(
 
   // A P wave comes from below. So if the ground first rises, it's being pushed away from the
   // source, and if it first sinks, it's being pulled toward it.
-  (along, level) = (axis.dot(seen.peak), level_part(axis, seen.peak))
-  (source_along, source_level) = if seen.peak.up > 0.0 { (-along, -level) } else { (along, level) }
+  (along, on_map) = (axis.dot(seen.peak), horizontal_part(axis, seen.peak))
+  (source_along, source_on_map) = if seen.peak.up > 0.0 {
+    (-along, -on_map)
+  } else {
+    (along, on_map)
+  }
 
   // A steep line needn't be dragged far to tip over to the wrong side. So the two have to agree on
   // the map as well, as far as the noise lets us tell.
   margin = seen.noise_level + seen.blur
-  is_ahead = axis.up < 0.0 and source_along > 0.0 and source_level >= -margin
-  is_behind = axis.up > 0.0 and source_along < 0.0 and source_level <= margin
+  is_ahead = axis.up < 0.0 and source_along > 0.0 and source_on_map >= -margin
+  is_behind = axis.up > 0.0 and source_along < 0.0 and source_on_map <= margin
   if not (is_ahead or is_behind) { return both(ahead, :contradicted) }
 
   // Noise that tips the line past the vertical or the horizontal turns its lower end around.
@@ -95,7 +99,7 @@ fn choose(
 }
 
 // Returns how far `peak` goes on the map toward the heading of `axis`, which isn't vertical.
-fn level_part(axis: Motion, peak: Motion) -> F64 {
+fn horizontal_part(axis: Motion, peak: Motion) -> F64 {
   (axis.north * peak.north + axis.east * peak.east) / axis.horizontal()
 }
 
@@ -110,9 +114,9 @@ spec fn agrees(axis: Motion, first: FirstMotion) -> Bool {
   (peak, margin) = (first.peak, first.noise_level + first.blur)
   rises = (axis.dot(peak) > 0.0 and axis.up > 0.0) or (axis.dot(peak) < 0.0 and axis.up < 0.0)
   sinks = (axis.dot(peak) > 0.0 and axis.up < 0.0) or (axis.dot(peak) < 0.0 and axis.up > 0.0)
-  level = level_part(axis, peak)
+  on_map = horizontal_part(axis, peak)
   ((peak.up > 0.0 and rises) or (peak.up < 0.0 and sinks))
-    and if axis.dot(peak) > 0.0 { level >= -margin } else { level <= margin }
+    and if axis.dot(peak) > 0.0 { on_map >= -margin } else { on_map <= margin }
     and misfit(axis, peak) <= 450
 }
 
@@ -132,16 +136,16 @@ pub spec fn Direction.lies_along(self, axis: Motion) -> Bool {
 pub spec fn Direction.is_decided_by(self, line: Polarization, first: FirstMotion?) -> Bool {
   seen = first else return @answer is :undecided(_, _, :noise_unknown)
   is_weak = seen.peak.up.abs() < seen.noise_level
-  is_level = @incidence == 900
-  is_agreed = not is_weak and not is_level and agrees(line.axis, seen)
+  is_horizontal = @incidence == 900
+  is_agreed = not is_weak and not is_horizontal and agrees(line.axis, seen)
   match @answer {
     :chosen(_) => is_agreed and scatter(line) <= @incidence <= 900 - scatter(line)
     :undecided(_, _, :noise_unknown) => false
     :undecided(_, _, :below_noise) => is_weak
-    :undecided(_, _, :level) => not is_weak and is_level
-    :undecided(_, _, :no_swing) => not is_weak and not is_level and seen.peak.up == 0.0
+    :undecided(_, _, :horizontal) => not is_weak and is_horizontal
+    :undecided(_, _, :no_swing) => not is_weak and not is_horizontal and seen.peak.up == 0.0
     :undecided(_, _, :contradicted) =>
-      not is_weak and not is_level and seen.peak.up != 0.0 and not agrees(line.axis, seen)
+      not is_weak and not is_horizontal and seen.peak.up != 0.0 and not agrees(line.axis, seen)
     :undecided(_, _, :too_steep) => is_agreed and @incidence < scatter(line)
     :undecided(_, _, :too_shallow) =>
       is_agreed and @incidence >= scatter(line) and @incidence > 900 - scatter(line)

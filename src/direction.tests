@@ -52,9 +52,9 @@ test "a first motion as large as the noise decides, and a smaller one doesn't" {
 }
 
 test "horizontal motion decides nothing, even with no noise" {
-  level = ray(10.0, 89.99)
-  expect resolve(clean(level), first(level, 0.0))
-    == Direction { answer: :undecided(100, 1900, :level), incidence: 900 }
+  flat = ray(10.0, 89.99)
+  expect resolve(clean(flat), first(flat, 0.0))
+    == Direction { answer: :undecided(100, 1900, :horizontal), incidence: 900 }
 }
 
 test "a first motion of zero decides nothing" {
@@ -106,11 +106,11 @@ test "a line has to be its scatter away from the vertical and the horizontal, in
 }
 
 test "the scatter is the last reason that's given" {
-  (steep, level) = (ray(0.0, 5.0), ray(0.0, 90.0))
+  (steep, flat) = (ray(0.0, 5.0), ray(0.0, 90.0))
   (axis, seen, doubt) = each<(Motion, FirstMotion?, Doubt)>(
     (steep, none, :noise_unknown),
     (steep, first(steep, 2.0), :below_noise),
-    (level, first(steep, 0.0), :level),
+    (flat, first(steep, 0.0), :horizontal),
     (steep, first(motion.still, 0.0), :no_swing),
     (steep, first(ray(180.0, 5.0), 0.0), :contradicted),
     (steep, first(ray(0.0, 60.0), 0.0), :contradicted),

@@ -23,7 +23,7 @@ fn blur_of(noise: [Motion], arrival: [Motion], unfiltered_size: F64) -> F64 {
 }
 
 // Returns zero or the noise level if only rounding keeps `height` from being that.
-fn settled(height: F64, noise_level: F64, blur: F64) -> F64 {
+fn without_rounding(height: F64, noise_level: F64, blur: F64) -> F64 {
   if height.abs() <= blur { return 0.0 }
   if (height.abs() - noise_level).abs() <= blur { noise_level * height.sign() } else { height }
 }
@@ -76,7 +76,7 @@ pub spec fn FirstMotion.has_level_of(self, noise: [Motion]) -> Bool {
 
 // Whether the peak is the top of the first swing in `arrival`, or is zero because none starts.
 pub spec fn FirstMotion.is_first_swing_of(self, arrival: [Motion], slack: Int) -> Bool {
-  heights = arrival.map(sample => settled(sample.up - @rest.up, @noise_level, @blur))
+  heights = arrival.map(sample => without_rounding(sample.up - @rest.up, @noise_level, @blur))
   match first_start(heights, @noise_level, slack) {
     some(start) => is_top(heights, start, @delay, @blur)
       and identical(@peak, Motion { ..arrival[@delay] - @rest, up: heights[@delay] })
@@ -109,7 +109,7 @@ pub fn measure(
   for sample in noise { noise_level = max(noise_level, (sample.up - rest.up).abs()) }
   if noise_level <= blur { noise_level = 0.0 }
 
-  heights = arrival.map(sample => settled(sample.up - rest.up, noise_level, blur))
+  heights = arrival.map(sample => without_rounding(sample.up - rest.up, noise_level, blur))
   start = swing_start(heights, noise_level, slack)
     else return FirstMotion { rest, noise_level, peak: motion.still, delay: 0, blur }
   delay = swing_peak(heights, start, blur)

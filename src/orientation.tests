@@ -26,12 +26,12 @@ fn model(azimuth: F64, tilt: F64, tilt_toward: F64, given: Reading) -> Motion {
   right = given.h1 * twist.sin() + given.h2 * twist.cos()
 
   lean = tilt.to_radians()
-  level = forward * lean.cos() + given.z * lean.sin()
+  outward = forward * lean.cos() + given.z * lean.sin()
   heading = tilt_toward.to_radians()
   Motion {
     up: given.z * lean.cos() - forward * lean.sin(),
-    north: level * heading.cos() - right * heading.sin(),
-    east: level * heading.sin() + right * heading.cos(),
+    north: outward * heading.cos() - right * heading.sin(),
+    east: outward * heading.sin() + right * heading.cos(),
   }
 }
 

@@ -133,7 +133,7 @@ fn legend(analysis: Analysis, reach: F64) -> Html {
     {first_motion_dot(vec2(376.0, -4.0))}<text x="388">first motion</text>
     <polygon fill="{arrow_color(answer)}" points="540,-4 527,-9 527,1"/>
     <text x="548">{if answer is :chosen(_) { "toward the source" } else { "the two candidates" }}</text>
-    <text x="740">outer ring: {report.amplitude_text(reach)} from the window's mean</text>
+    <text x="740">outer ring: {report.number_text(reach)} from the window's mean</text>
     </g>
     """
 }

@@ -13,27 +13,23 @@ pub fn time_text(analysis: Analysis, index: Int) -> Text {
   "{(F64(index) / analysis.rate).round_to(6)} s"
 }
 
-// A record may be in counts or in meters, so this keeps four significant digits at any size.
-pub fn amplitude_text(amplitude: F64) -> Text { printf.format_double(amplitude, 'g', 4) }
+// Keeps four significant digits at any size, since a record may be in counts or in meters.
+pub fn number_text(number: F64) -> Text { printf.format_double(number, 'g', 4) }
 
 fn first_motion_lines(analysis: Analysis, first: FirstMotion) -> List<Text> {
   height = first.peak.up
   sense = if height > 0.0 { "up" } else { "down" }
   time = time_text(analysis, analysis.window.pick + first.delay)
-  swing = if height == 0.0 { "none" } else { "{sense} {amplitude_text(height.abs())} at {time}" }
-  ["first motion: {swing}", "noise level: {amplitude_text(first.noise_level)}"]
+  swing = if height == 0.0 { "none" } else { "{sense} {number_text(height.abs())} at {time}" }
+  ["first motion: {swing}", "noise level: {number_text(first.noise_level)}"]
 }
 
 // Returns none if nothing was filtered.
 pub fn filter_line(analysis: Analysis) -> Text? {
   var passes = List<Text>()
-  if analysis.corners.highpass is some(corner) {
-    passes.push("high-pass {amplitude_text(corner)} Hz")
-  }
+  if analysis.corners.highpass is some(corner) { passes.push("high-pass {number_text(corner)} Hz") }
 
-  if analysis.corners.lowpass is some(corner) {
-    passes.push("low-pass {amplitude_text(corner)} Hz")
-  }
+  if analysis.corners.lowpass is some(corner) { passes.push("low-pass {number_text(corner)} Hz") }
 
   if passes.is_empty() { none } else { "filter: {passes.join(", ")}" }
 }
