@@ -1,6 +1,6 @@
 // backazimuth RECORD --pick SECONDS --tilt DEGREES --azimuth DEGREES
 //
-// Only this module touches files and streams. The others work on plain values.
+// Only this module and source.stet touch files and streams. The others work on plain values.
 import cli
 import file_details
 import io
@@ -12,6 +12,7 @@ import ./plot
 import ./record { Record }
 import ./report
 import ./rotated_file
+import ./source { Source }
 
 type MinSamples = Int where it >= 1, "has to be at least 1"
 type Slack = Int where it >= 0, "can't be negative"
@@ -75,31 +76,6 @@ fn Options.settings(self) -> analysis.Settings {
 // The ways that a run can fail. Each one holds the message for the user.
 type Failure = refused(Text) | bad_input(Text) | write_failed(Text)
 
-// Returns the file that the shell opened for us, as in `- < record`. It takes the place of standard
-// input, which is empty afterward.
-fn redirected_file(input: cli.FileOrDash) -> io.File? {
-  if input.path() is none { io.open_stdin() } else { none }
-}
-
-fn parse_record(take reader: io.Reader) -> Record {
-  var parser = record.Parser.new()
-  reader.each_line(line => parser.add_line(line))
-  parser.finish()
-}
-
-fn read_record(input: cli.FileOrDash, redirected: io.File?) -> Record {
-  match redirected {
-    some(file) => parse_record(file.reader())
-    none => parse_record(io.reader_or_stdin(input.path()))
-  }
-}
-
-fn would_overwrite(output: Path, input: cli.FileOrDash, redirected: io.File?) -> Bool {
-  if input.path() is some(record_path) { return io.is_same_file(record_path, output) }
-  file = redirected else return false
-  io.stat(output) is some(existing) and existing.is_same_file(file.stat())
-}
-
 const svg_start = "<svg"
 const rotated_start: Text = "{record.rotated_comment}\n"
 const report_path: Path = "/dev/stdout"
@@ -157,9 +133,9 @@ fn is_stream(path: Path) -> Bool {
 }
 
 // Refuses to print the report into the record, or into a file that the plots would replace.
-fn check_report_file(plot_path: Path, input: cli.FileOrDash, redirected: io.File?) {
+fn check_report_file(plot_path: Path, source: Source) {
   if io.stat(report_path)?.kind != :file { return }
-  if would_overwrite(report_path, input, redirected) {
+  if source.is_at(report_path) {
     fail Failure.bad_input("the report would overwrite the record")
   }
 
@@ -168,23 +144,14 @@ fn check_report_file(plot_path: Path, input: cli.FileOrDash, redirected: io.File
   }
 }
 
-// Whether the record is an ordinary file that the command line names, itself or by a link. A link
-// such as /dev/fd/3 may instead lead to standard input, or to a here-string's nameless file.
-fn is_named(input: cli.FileOrDash) -> Bool {
-  path = input.path() else return false
-  if io.stat_no_follow(path)?.kind == :file { return true }
-  _ = io.real_path(path) catch io.Error { reason: :missing, .. } { return false }
-  io.stat(path)?.kind == :file and not io.is_same_file(path, "/dev/stdin")
-}
-
 fn holds_anything(path: Path) -> Bool {
   io.stat(path) is some(found) and found.kind == :file and found.size != 0
 }
 
 // Refuses to put the rotated record in place of anything but an earlier one that can't be the
 // record.
-fn check_rotated_path(path: Path, plot_path: Path, input: cli.FileOrDash, redirected: io.File?) {
-  if would_overwrite(path, input, redirected) {
+fn check_rotated_path(path: Path, plot_path: Path, source: Source) {
+  if source.is_at(path) {
     fail Failure.bad_input("--rotated would overwrite the record")
   }
 
@@ -201,7 +168,7 @@ fn check_rotated_path(path: Path, plot_path: Path, input: cli.FileOrDash, redire
   }
 
   // A record may be cut or edited on its way in, so its samples don't tell which file it's from.
-  if holds_anything(path) and not is_named(input) {
+  if holds_anything(path) and not source.is_named_file() {
     fail Failure.bad_input(
       "--rotated would overwrite the record, if it was piped in from that file"
     )
@@ -232,7 +199,7 @@ fn locate(samples: Record, settings: analysis.Settings) -> analysis.Analysis {
 fn run(options: Options) {
   // Plots are saved only for a record that wasn't refused, and never over a file that may be it.
   claim before io.save(_, _) { locate returned _ }
-  claim before io.save(saved, _) { would_overwrite(output: saved) returned false }
+  claim before io.save(saved, _) { Source.is_at(path: saved) returned false }
 
   // Nor over any file that must be kept. One may be saved while the input is awaited, or be the
   // rotated record, so it's looked for last.
@@ -247,7 +214,7 @@ fn run(options: Options) {
   // The same goes for the rotated record, which is saved just when it's asked for.
   claim before io.save_with(saved, _, _) {
     rotated_file.prepare returned _
-      and would_overwrite(output: saved) returned false
+      and Source.is_at(path: saved) returned false
       and after locate(_, _) returned _ {
         must_keep(saved, "# Rotated to vertical, north and east.\n") returned false
       }
@@ -276,7 +243,7 @@ fn run(options: Options) {
 
   // What's analyzed and rotated is the record that was read, with the options that were given.
   claim before locate(analyzed, settings) {
-    (any read_record(_, _) returned samples { identical(analyzed, samples) })
+    (any Source.read(_) returned samples { identical(analyzed, samples) })
       and identical(settings, options.settings())
   }
 
@@ -299,29 +266,25 @@ fn run(options: Options) {
   }
 
   plot_path: Path = options.plot?.path() else "particle-motion.svg"
-  redirected = redirected_file(options.record) catch e { fail Failure.bad_input("{e}") }
-  is_record = would_overwrite(plot_path, options.record, redirected) catch e {
-    fail Failure.bad_input("{e}")
-  }
+  source = Source.open(options.record.path()) catch e { fail Failure.bad_input("{e}") }
+  is_record = source.is_at(plot_path) catch e { fail Failure.bad_input("{e}") }
 
   if is_record {
     fail Failure.bad_input("the plots would overwrite the record")
   }
 
-  samples = read_record(options.record, redirected) catch e { fail Failure.bad_input("{e}") }
+  samples = source.read() catch e { fail Failure.bad_input("{e}") }
   if samples.is_rotated and not (options.tilt == 0.0 and options.azimuth == 0.0) {
     fail Failure.bad_input("the record is already rotated, so --tilt and --azimuth have to be 0")
   }
 
   found = locate(samples, options.settings())
   check_plot_path(plot_path)
-  check_report_file(plot_path, options.record, redirected) catch io.Error(e) {
-    fail Failure.write_failed("{e}")
-  }
+  check_report_file(plot_path, source) catch io.Error(e) { fail Failure.write_failed("{e}") }
 
   if options.rotated is some(file) {
     {
-      check_rotated_path(file.path(), plot_path, options.record, redirected)
+      check_rotated_path(file.path(), plot_path, source)
       rotated = rotated_file.prepare(samples, options.settings(), found.direction) catch e {
         fail Failure.write_failed("the rotated record wouldn't read back: {e.message}")
       }
