@@ -1,13 +1,14 @@
 // backazimuth RECORD --pick SECONDS --tilt DEGREES --azimuth DEGREES
 //
-// Only this module and source.stet touch files and streams. The others work on plain values.
+// Only this module, source.stet and outputs.stet touch files and streams. The others work on plain
+// values.
 import cli
-import file_details
 import io
 import system
 import ./analysis { Seconds }
 import ./filter { Corners }
 import ./orientation { Heading, Orientation, Tilt }
+import ./outputs { Clash, Outputs }
 import ./plot
 import ./record { Record }
 import ./report
@@ -73,117 +74,12 @@ fn Options.settings(self) -> analysis.Settings {
   }
 }
 
+fn Options.outputs(self) -> Outputs {
+  Outputs { plots: @plot?.path() else "particle-motion.svg", rotated: @rotated?.path() }
+}
+
 // The ways that a run can fail. Each one holds the message for the user.
 type Failure = refused(Text) | bad_input(Text) | write_failed(Text)
-
-const svg_start = "<svg"
-const rotated_start: Text = "{record.rotated_comment}\n"
-const report_path: Path = "/dev/stdout"
-
-// A pipe doesn't say which file it was filled from, as in `gunzip -c r.gz | backazimuth -`. So any
-// file may be the record, unless it's empty or has the `start` of the output that would replace it.
-fn must_keep(path: Path, start: Str) -> Bool {
-  // The answer for an ordinary file follows from what it holds, and nothing else has to be kept.
-  claim never uses files except [files.read]
-  claim every contents: List<u8> {
-    if succeeds and io.holds(path.display(), contents) {
-      any io.stat(checked) returned found {
-        checked == path
-          and result
-            == (found?.kind == :file
-              and not (contents.is_empty() or start.bytes.is_prefix_of(contents)))
-      }
-    }
-  }
-
-  if io.stat(path)?.kind != :file { return false }  // Reading a pipe or a terminal would wait.
-  var reader = io.reader(path)
-  reader.fill(start.size) > 0 and not reader.buffered().starts_with(start)
-}
-
-// Refuses to put the plots in place of anything but a picture.
-fn check_plot_path(path: Path) {
-  is_kept = must_keep(path, svg_start) catch e { fail Failure.write_failed("{e}") }
-  if is_kept {
-    fail Failure.bad_input("the plots would overwrite a file that doesn't start with {svg_start}")
-  }
-}
-
-// Returns where a save to `path` would go, even if that's missing, or none if a save would refuse
-// to follow its link. A name in /dev stays as it is, since it's written to and not replaced.
-fn destination(path: Path) -> Path? {
-  file_details.resolve_link(path) catch io.Error { reason: :denied, .. } { return none }
-}
-
-// Whether two outputs would go to one file, which needn't exist yet. They can share a device.
-fn would_collide(one: Path, other: Path) -> Bool {
-  if io.stat(one) is some(found) { return found.kind == :file and io.is_same_file(one, other) }
-  (some(first), some(second)) = (destination(one), destination(other)) else return false
-  io.is_within(first, second) and io.is_within(second, first)
-}
-
-// Whether `path` leads to an ordinary file that the report is redirected to.
-fn is_report_file(path: Path) -> Bool {
-  io.stat(path)?.kind == :file and io.is_same_file(path, report_path)
-}
-
-// Whether a save to `path` goes down one of the command's own streams, as with /dev/stdout.
-fn is_stream(path: Path) -> Bool {
-  destination(path) is some(name) and io.stat_no_follow(name)?.kind == :link
-}
-
-// Refuses to print the report into the record, or into a file that the plots would replace.
-fn check_report_file(plot_path: Path, source: Source) {
-  if io.stat(report_path)?.kind != :file { return }
-  if source.is_at(report_path) {
-    fail Failure.bad_input("the report would overwrite the record")
-  }
-
-  if is_report_file(plot_path) and not is_stream(plot_path) {
-    fail Failure.bad_input("the plots would overwrite the report")
-  }
-}
-
-fn holds_anything(path: Path) -> Bool {
-  io.stat(path) is some(found) and found.kind == :file and found.size != 0
-}
-
-// Refuses to put the rotated record in place of anything but an earlier one that can't be the
-// record.
-fn check_rotated_path(path: Path, plot_path: Path, source: Source) {
-  if source.is_at(path) {
-    fail Failure.bad_input("--rotated would overwrite the record")
-  }
-
-  if would_collide(path, plot_path) {
-    fail Failure.bad_input("the plots would overwrite the file that --rotated saves")
-  }
-
-  if is_report_file(path) {
-    fail Failure.bad_input("--rotated would overwrite the report")
-  }
-
-  if must_keep(path, rotated_start) {
-    fail Failure.bad_input("--rotated would overwrite a file that isn't a rotated record")
-  }
-
-  // A record may be cut or edited on its way in, so its samples don't tell which file it's from.
-  if holds_anything(path) and not source.is_named_file() {
-    fail Failure.bad_input(
-      "--rotated would overwrite the record, if it was piped in from that file"
-    )
-  }
-}
-
-// A file may have been put at `path` since it was checked. By now the rotated record may be saved,
-// so that's a failure to write, and not a refusal.
-fn save_plots(path: Path, figure: Str) {
-  if must_keep(path, svg_start) {
-    fail Failure.write_failed("another file has taken the plots' name")
-  }
-
-  io.save(path, figure)
-}
 
 fn locate(samples: Record, settings: analysis.Settings) -> analysis.Analysis {
   claim if succeeds {
@@ -196,6 +92,23 @@ fn locate(samples: Record, settings: analysis.Settings) -> analysis.Analysis {
   }
 }
 
+fn save_files(
+  outputs: Outputs,
+  source: Source,
+  take samples: Record,
+  settings: analysis.Settings,
+  found: analysis.Analysis,
+) {
+  outputs.check_before_saving(source)
+  if outputs.rotated is some(path) {
+    rotated = rotated_file.prepare(samples, settings, found.direction)
+    io.save_with(path, add => rotated_file.write(rotated, add))
+  }
+
+  _ = take samples  // Drawing a long window needs the memory.
+  outputs.save_plots(plot.svg(found))
+}
+
 fn run(options: Options) {
   // Plots are saved only for a record that wasn't refused, and never over a file that may be it.
   claim before io.save(_, _) { locate returned _ }
@@ -204,11 +117,11 @@ fn run(options: Options) {
   // Nor over any file that must be kept. One may be saved while the input is awaited, or be the
   // rotated record, so it's looked for last.
   claim before io.save(saved, _) {
-    after locate(_, _) returned _ { must_keep(saved, "<svg") returned false }
+    after locate(_, _) returned _ { outputs.must_keep(saved, "<svg") returned false }
   }
 
   claim before io.save(saved, _) {
-    after io.save_with(_, _, _) returned _ { must_keep(saved, "<svg") returned false }
+    after io.save_with(_, _, _) returned _ { outputs.must_keep(saved, "<svg") returned false }
   }
 
   // The same goes for the rotated record, which is saved just when it's asked for.
@@ -216,7 +129,7 @@ fn run(options: Options) {
     rotated_file.prepare returned _
       and Source.is_at(path: saved) returned false
       and after locate(_, _) returned _ {
-        must_keep(saved, "# Rotated to vertical, north and east.\n") returned false
+        outputs.must_keep(saved, "# Rotated to vertical, north and east.\n") returned false
       }
   }
 
@@ -265,38 +178,20 @@ fn run(options: Options) {
     }
   }
 
-  plot_path: Path = options.plot?.path() else "particle-motion.svg"
+  outputs = options.outputs()
   source = Source.open(options.record.path()) catch e { fail Failure.bad_input("{e}") }
-  is_record = source.is_at(plot_path) catch e { fail Failure.bad_input("{e}") }
-
-  if is_record {
-    fail Failure.bad_input("the plots would overwrite the record")
-  }
-
+  outputs.check_before_reading(source) catch e { fail Failure.bad_input("{e}") }
   samples = source.read() catch e { fail Failure.bad_input("{e}") }
   if samples.is_rotated and not (options.tilt == 0.0 and options.azimuth == 0.0) {
     fail Failure.bad_input("the record is already rotated, so --tilt and --azimuth have to be 0")
   }
 
   found = locate(samples, options.settings())
-  check_plot_path(plot_path)
-  check_report_file(plot_path, source) catch io.Error(e) { fail Failure.write_failed("{e}") }
-
-  if options.rotated is some(file) {
-    {
-      check_rotated_path(file.path(), plot_path, source)
-      rotated = rotated_file.prepare(samples, options.settings(), found.direction) catch e {
-        fail Failure.write_failed("the rotated record wouldn't read back: {e.message}")
-      }
-
-      io.save_with(file.path(), add => rotated_file.write(rotated, add))
-    } catch io.Error(e) {
-      fail Failure.write_failed("{e}")
-    }
+  save_files(outputs, source, samples, options.settings(), found) catch e {
+    if e is Clash(_) { fail Failure.bad_input("{e}") }
+    fail Failure.write_failed("{e}")
   }
 
-  figure = plot.svg(found)  // By now the record's memory is free.
-  save_plots(plot_path, figure) catch io.Error(e) { fail Failure.write_failed("{e}") }
   io.write_stdout(report.text(found)) catch e {
     fail Failure.write_failed("the output is incomplete: {e}")
   }

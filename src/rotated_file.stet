@@ -10,6 +10,10 @@ pub table WontReadBack | message: Str {
   other_answer         | "with this filter, rounding would change the answer"
 }
 
+pub WontReadBack is Shown {
+  fn text(self) -> Text { "the rotated record wouldn't read back: {@message}" }
+}
+
 // An upright sensor that faces north reads up, north and east as Z, H1 and H2.
 fn upright_reading(reading: Reading, sensor: Orientation) -> Reading {
   ground = sensor.to_ground(reading)
