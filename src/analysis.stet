@@ -150,18 +150,10 @@ fn samples(record: Record, settings: Settings, first: Int, end: Int) -> List<Mot
   }
 }
 
-// A filter can take off nearly all of a reading, but not its rounding error. So this returns the
-// size of the largest number that was rounded on its way into the filter, or 0 if there's no
-// filter. Whole counts are read exactly, so their offset doesn't count.
-fn unfiltered_size(readings: [Reading], corners: Corners) -> F64 {
-  if corners.is_empty() { return 0.0 }
-  var largest = 0.0
-  for reading in readings {
-    largest = max(largest, (reading - readings[0]).length())
-    if not reading.is_whole() { largest = max(largest, reading.length()) }
-  }
-
-  largest
+// Returns the readings from `first` up to `end` if they go through a filter, and none of them if
+// not.
+fn filter_input(record: Record, settings: Settings, first: Int, end: Int) -> [Reading] {
+  if settings.corners.is_empty() { [] } else { record.readings[first..end] }
 }
 
 // Measures the noise and the first motion, from one stretch of samples that holds both.
@@ -169,8 +161,8 @@ fn measure_onset(record: Record, settings: Settings, span: Window) -> FirstMotio
   start = max(span.pick - sample_count(record, settings.noise), settling(record, settings.corners))
   stretch = samples(record, settings, start, span.last + 1)
   (noise, arrival) = (stretch[..span.pick - start], stretch[span.pick - start..])
-  size = unfiltered_size(record.readings[start..span.last + 1], settings.corners)
-  first_motion.measure(noise, arrival, slack(record, settings), size)
+  readings = filter_input(record, settings, start, span.last + 1)
+  first_motion.measure(noise, arrival, slack(record, settings), readings)
 }
 
 // Whether the pick is in the record and past the settling samples, with enough of the samples that
@@ -253,8 +245,8 @@ pub fn analyze(record: Record, settings: Settings) -> Analysis {
     pick = result.window.pick
     length = min(sample_count(record, settings.noise), pick - settling(record, settings.corners))
     stretch = samples(record, settings, pick - length, result.window.last + 1)
-    size = unfiltered_size(record.readings[pick - length..result.window.last + 1], settings.corners)
-    first.has_blur_of(stretch[..length], stretch[length..], size)
+    readings = filter_input(record, settings, pick - length, result.window.last + 1)
+    first.has_blur_of(stretch[..length], stretch[length..], readings)
   }
 
   // No back azimuth is chosen unless the noise was measured, and the first motion isn't below it.

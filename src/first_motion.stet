@@ -1,12 +1,10 @@
 // Measures the first swing of the vertical component after the pick, and the noise before it.
 import ./motion { Motion }
+import ./record { Reading }
+import ./rounding
 
 // A single sample is its own mean, so it would show no noise at all.
 const min_noise_samples = 2
-
-// Reading, rotating and averaging samples rounds them by far less than this fraction of the largest
-// one, and a digitizer's step is far more.
-const rounding = 1e-13
 
 // Everything is measured from `rest`, so a sensor's constant offset doesn't count as motion.
 pub data FirstMotion {
@@ -15,11 +13,6 @@ pub data FirstMotion {
   peak: Motion,      // the motion at the top of the first vertical swing, or zero if none starts
   delay: Int,        // how many samples after the pick that is
   blur: F64,         // Lengths that differ by no more than this are equal, but for rounding.
-}
-
-fn blur_of(noise: [Motion], arrival: [Motion], unfiltered_size: F64) -> F64 {
-  size = max(motion.reach(noise, motion.still), motion.reach(arrival, motion.still))
-  rounding * max(size, unfiltered_size)
 }
 
 // Returns zero or the noise level if only rounding keeps `height` from being that.
@@ -57,9 +50,9 @@ pub spec fn FirstMotion.has_blur_of(
   self,
   noise: [Motion],
   arrival: [Motion],
-  unfiltered_size: F64,
+  filter_input: [Reading],
 ) -> Bool {
-  identical(@blur, blur_of(noise, arrival, unfiltered_size))
+  identical(@blur, rounding.blur(noise, arrival, filter_input))
 }
 
 // Whether the noise level is the largest vertical motion in `noise`, measured from its mean. It may
@@ -85,7 +78,7 @@ pub spec fn FirstMotion.is_first_swing_of(self, arrival: [Motion], slack: Int) -
 }
 
 // `noise` ends just before the pick, and `arrival` starts at it. Returns none if there's too little
-// noise to measure. If they're filtered, `unfiltered_size` is how large they were when rounded.
+// noise to measure. If they're filtered, `filter_input` is the readings that they came from.
 //
 // A pick may be a little early, so the first `slack` samples count only if they beat the noise.
 // After those, the first swing counts however weak it is. Waiting for a strong one would mistake
@@ -94,17 +87,17 @@ pub fn measure(
   noise: [Motion],
   arrival: [Motion],
   slack: Int,
-  unfiltered_size: F64 = 0.0,
+  filter_input: [Reading] = [],
 ) -> FirstMotion? {
   require not arrival.is_empty()
 
   claim (result is none) == (noise.size < 2)
-  claim if result is some(first) { first.has_blur_of(noise, arrival, unfiltered_size) }
+  claim if result is some(first) { first.has_blur_of(noise, arrival, filter_input) }
   claim if result is some(first) { first.has_level_of(noise) }
   claim if result is some(first) { first.is_first_swing_of(arrival, slack) }
 
   if noise.size < min_noise_samples { return none }
-  (rest, blur) = (motion.mean(noise), blur_of(noise, arrival, unfiltered_size))
+  (rest, blur) = (motion.mean(noise), rounding.blur(noise, arrival, filter_input))
   var noise_level = 0.0
   for sample in noise { noise_level = max(noise_level, (sample.up - rest.up).abs()) }
   if noise_level <= blur { noise_level = 0.0 }
