@@ -4,6 +4,7 @@ import ./filter_model
 import ./grounds {
   Counts, as_motion, long_ground, lying_sensor, recorded, recorded_by, short_ground,
 }
+import ./orientation { Orientation }
 import ./quakes { Quake }
 import ./record { Reading, parse }
 import ./report

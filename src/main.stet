@@ -5,7 +5,7 @@
 import cli
 import io
 import system
-import ./analysis { Seconds }
+import ./analysis { Analysis }
 import ./filter { Corners }
 import ./orientation { Heading, Orientation, Tilt }
 import ./outputs { Clash, Outputs }
@@ -13,6 +13,7 @@ import ./plot
 import ./record { Record }
 import ./report
 import ./rotated_file
+import ./settings { Seconds, Settings }
 import ./source { Source }
 
 type MinSamples = Int where it >= 1, "has to be at least 1"
@@ -61,8 +62,8 @@ Options is cli.Cli {
   lowpass as "--lowpass HZ"
 }
 
-fn Options.settings(self) -> analysis.Settings {
-  analysis.Settings {
+fn Options.settings(self) -> Settings {
+  Settings {
     orientation: Orientation(@azimuth, @tilt, @tilt_toward else @azimuth),
     pick: @pick,
     before: @before,
@@ -81,7 +82,7 @@ fn Options.outputs(self) -> Outputs {
 // The ways that a run can fail. Each one holds the message for the user.
 type Failure = refused(Text) | bad_input(Text) | write_failed(Text)
 
-fn locate(samples: Record, settings: analysis.Settings) -> analysis.Analysis {
+fn locate(samples: Record, settings: Settings) -> Analysis {
   claim if succeeds {
     analysis.analyze(samples, settings) returns found and identical(result, found)
   }
@@ -96,8 +97,8 @@ fn save_files(
   outputs: Outputs,
   source: Source,
   take samples: Record,
-  settings: analysis.Settings,
-  found: analysis.Analysis,
+  settings: Settings,
+  found: Analysis,
 ) {
   outputs.check_before_saving(source)
   if outputs.rotated is some(path) {

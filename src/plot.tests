@@ -1,8 +1,9 @@
 import random
 import vectors { vec3 }
-import ./analysis { Settings, analyze }
+import ./analysis { analyze }
 import ./orientation { Orientation }
 import ./record { Reading, Record }
+import ./settings { Settings }
 
 // Plots an upright sensor's readings, which are a second apart. The window runs to the last one.
 fn plotted(readings: [Reading], pick: F64, before: F64 = 0.0) -> Text {

@@ -1,9 +1,10 @@
 // Makes the sample file that `--rotated` saves: the record that an upright sensor would have made.
-import ./analysis { Settings }
+import ./analysis
 import ./direction { Direction }
 import ./motion { Motion }
 import ./orientation { Orientation }
 import ./record { Reading, Record }
+import ./settings { Settings }
 
 pub table WontReadBack | message: Str {
   too_large            | "a rotated value isn't from -1e300 to 1e300"
