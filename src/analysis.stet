@@ -1,12 +1,13 @@
 // Takes a record from the sensor's readings to the answer.
 import ./direction { Direction }
-import ./filter { Corners, Filter }
+import ./filter { Corners }
 import ./first_motion { FirstMotion }
 import ./motion { Motion }
 import ./polarization { Polarization }
-import ./record { Rate, Reading, Record }
+import ./record { Rate, Record }
 import ./settings { Settings }
-import ./timing { choose_window, sample_count, settling, slack }
+import ./stretch
+import ./timing { choose_window, sample_count, settling }
 import ./window { Window }
 
 pub data Analysis {
@@ -22,89 +23,6 @@ pub data Analysis {
 // This goes by the readings, since a filter rings on long after they've stopped changing.
 fn is_still(record: Record, span: Window) -> Bool {
   record.readings[span.first..span.last + 1].all(each => each == record.readings[span.first])
-}
-
-// Returns the record's samples from `first` up to `end`, as vertical, north and east.
-fn unfiltered(record: Record, settings: Settings, first: Int, end: Int) -> List<Motion> {
-  claim result.size == end - first
-  claim every offset, sample in result {
-    identical(sample, settings.orientation.to_ground(record.readings[first + offset]))
-  }
-
-  record.readings[first..end].map(each => settings.orientation.to_ground(each))
-}
-
-// The filter once it's been fed `held` forever, and then each of these readings in order. All are
-// measured from `origin`.
-spec fn filter_after(
-  held: Reading,
-  history: [Reading],
-  origin: Reading,
-  rate: Rate,
-  settings: Settings,
-) -> Filter {
-  latest = history.last()
-    else return Filter(settings.corners, rate, settings.orientation.to_ground(held - origin))
-  filter_after(held, history[..history.size - 1], origin, rate, settings)
-    .fed(settings.orientation.to_ground(latest - origin))
-}
-
-// Returns the same samples, filtered as if the record's first had held forever. Each is measured
-// from the one at `first`, which takes off any offset before it can add to the rounding. A reading
-// from further back wouldn't do, since it may be a fill value that would round these away.
-fn filtered(record: Record, settings: Settings, first: Int, end: Int) -> List<Motion> {
-  require 0 <= first < end
-
-  // Each comes from that reading and all the earlier ones, and from no later one.
-  claim result.size == end - first
-  claim every offset, sample in result {
-    history = record.readings[..first + offset + 1]
-    identical(
-      sample,
-      filter_after(history[0], history, history[first], record.rate, settings).output,
-    )
-  }
-
-  (held, origin) = (record.readings[0], record.readings[first])
-  var running = Filter(settings.corners, record.rate, settings.orientation.to_ground(held - origin))
-  var kept = List<Motion>()
-  for index, reading in record.readings[..end] {
-    invariant identical(
-      running,
-      filter_after(held, record.readings[..index], origin, record.rate, settings),
-    )
-    invariant kept.size == max(index - first, 0)
-
-    running = running.fed(settings.orientation.to_ground(reading - origin))
-    if index >= first { kept.push(running.output) }
-  }
-
-  kept
-}
-
-// Returns the samples from `first` up to `end`, as they're analyzed. With a low-pass alone, two
-// stretches that start apart differ by an offset, so don't compare one's samples with the other's.
-fn samples(record: Record, settings: Settings, first: Int, end: Int) -> List<Motion> {
-  if settings.corners.is_empty() {
-    unfiltered(record, settings, first, end)
-  } else {
-    filtered(record, settings, first, end)
-  }
-}
-
-// Returns the readings from `first` up to `end` if they go through a filter, and none of them if
-// not.
-fn filter_input(record: Record, settings: Settings, first: Int, end: Int) -> [Reading] {
-  if settings.corners.is_empty() { [] } else { record.readings[first..end] }
-}
-
-// Measures the noise and the first motion, from one stretch of samples that holds both.
-fn measure_onset(record: Record, settings: Settings, span: Window) -> FirstMotion? {
-  start = max(span.pick - sample_count(record, settings.noise), settling(record, settings.corners))
-  stretch = samples(record, settings, start, span.last + 1)
-  (noise, arrival) = (stretch[..span.pick - start], stretch[span.pick - start..])
-  readings = filter_input(record, settings, start, span.last + 1)
-  first_motion.measure(noise, arrival, slack(record, settings), readings)
 }
 
 // Whether the pick is in the record and past the settling samples, with enough of the samples that
@@ -156,39 +74,16 @@ pub fn analyze(record: Record, settings: Settings) -> Analysis {
 
   // The line of motion comes from all of those samples, and no others.
   claim if succeeds {
-    identical(result.path, samples(record, settings, result.window.first, result.window.last + 1))
+    identical(result.path, stretch.path(record, settings, result.window))
   }
 
   claim if succeeds {
     identical(result.polarization, polarization.estimate(result.path))
   }
 
-  // The noise is the samples just before the pick, for as long as was asked, but no settling one.
+  // The noise and the first motion come from the samples on either side of the pick.
   claim if succeeds {
-    pick = result.window.pick
-    length = min(sample_count(record, settings.noise), pick - settling(record, settings.corners))
-    stretch = samples(record, settings, pick - length, result.window.last + 1)
-    match result.first_motion {
-      some(first) => length >= 2 and first.has_level_of(stretch[..length])
-      none => length < 2
-    }
-  }
-
-  // The first motion is the first swing from the pick to the window's end.
-  claim if succeeds and result.first_motion is some(first) {
-    pick = result.window.pick
-    length = min(sample_count(record, settings.noise), pick - settling(record, settings.corners))
-    stretch = samples(record, settings, pick - length, result.window.last + 1)
-    first.is_first_swing_of(stretch[length..], slack(record, settings))
-  }
-
-  // What those two allow for rounding comes from the same samples.
-  claim if succeeds and result.first_motion is some(first) {
-    pick = result.window.pick
-    length = min(sample_count(record, settings.noise), pick - settling(record, settings.corners))
-    stretch = samples(record, settings, pick - length, result.window.last + 1)
-    readings = filter_input(record, settings, pick - length, result.window.last + 1)
-    first.has_blur_of(stretch[..length], stretch[length..], readings)
+    stretch.is_onset(result.first_motion, record, settings, result.window)
   }
 
   // No back azimuth is chosen unless the noise was measured, and the first motion isn't below it.
@@ -208,8 +103,9 @@ pub fn analyze(record: Record, settings: Settings) -> Analysis {
   span = choose_window(record, settings)
   if is_still(record, span) { fail polarization.NoPolarization.no_motion }
 
-  onset = measure_onset(record, settings, span)  // Its samples are freed before the path is made.
-  path = samples(record, settings, span.first, span.last + 1)
+  // Its samples are freed before the path is made.
+  onset = stretch.measure_onset(record, settings, span)
+  path = stretch.path(record, settings, span)
   line = polarization.estimate(path)
   Analysis {
     rate: record.rate,
@@ -220,32 +116,6 @@ pub fn analyze(record: Record, settings: Settings) -> Analysis {
     first_motion: onset,
     direction: direction.resolve(line, onset),
   }
-}
-
-proof fn same_samples(one: Record, other: Record, settings: Settings, first: Int, end: Int) {
-  require identical(one.rate, other.rate)
-  require 0 <= first < end <= min(one.readings.size, other.readings.size)
-  require identical(one.readings[..end], other.readings[..end])
-
-  claim if samples(one, settings, first, end) returns a
-      and samples(other, settings, first, end) returns b {
-    identical(a, b)
-  }
-}
-
-proof fn same_onset(one: Record, other: Record, settings: Settings, span: Window) {
-  require identical(one.rate, other.rate) and one.readings.size == other.readings.size
-  require settling(one, settings.corners) <= span.pick and span.last < one.readings.size
-  require identical(one.readings[..span.last + 1], other.readings[..span.last + 1])
-
-  claim if measure_onset(one, settings, span) returns a
-      and measure_onset(other, settings, span) returns b {
-    identical(a, b)
-  }
-
-  start = max(span.pick - sample_count(one, settings.noise), settling(one, settings.corners))
-  same_samples(one, other, settings, start, span.last + 1)
-  prove identical(one.readings[start..span.last + 1], other.readings[start..span.last + 1])
 }
 
 // No change to the samples that follow the window can change the answer, with or without a filter.
@@ -262,9 +132,9 @@ pub proof fn never_looks_ahead(one: Record, other: Record, settings: Settings) {
     end = a.window.last + 1
     if identical(one.readings[..end], other.readings[..end]) {
       prove a.window == b.window
-      same_samples(one, other, settings, a.window.first, end)
+      stretch.same_path(one, other, settings, a.window)
       prove identical(a.path, b.path)
-      same_onset(one, other, settings, a.window)
+      stretch.same_onset(one, other, settings, a.window)
       prove identical(a.first_motion, b.first_motion)
     }
   }
