@@ -1,4 +1,6 @@
 // Takes a record from the sensor's readings to the answer.
+part look_ahead
+
 import ./direction { Direction }
 import ./filter { Corners }
 import ./first_motion { FirstMotion }
@@ -115,27 +117,5 @@ pub fn analyze(record: Record, settings: Settings) -> Analysis {
     polarization: line,
     first_motion: onset,
     direction: direction.resolve(line, onset),
-  }
-}
-
-// No change to the samples that follow the window can change the answer, with or without a filter.
-pub proof fn never_looks_ahead(one: Record, other: Record, settings: Settings) {
-  require identical(one.rate, other.rate) and one.readings.size == other.readings.size
-
-  claim if analyze(one, settings) returns a and analyze(other, settings) returns b {
-    if identical(one.readings[..a.window.last + 1], other.readings[..a.window.last + 1]) {
-      identical(a, b)
-    }
-  }
-
-  if analyze(one, settings) returns a and analyze(other, settings) returns b {
-    end = a.window.last + 1
-    if identical(one.readings[..end], other.readings[..end]) {
-      prove a.window == b.window
-      stretch.same_path(one, other, settings, a.window)
-      prove identical(a.path, b.path)
-      stretch.same_onset(one, other, settings, a.window)
-      prove identical(a.first_motion, b.first_motion)
-    }
   }
 }
