@@ -105,7 +105,7 @@ pub fn analyze(record: Record, settings: Settings) -> Analysis {
   span = choose_window(record, settings)
   if is_still(record, span) { fail polarization.NoPolarization.no_motion }
 
-  // Its samples are freed before the path is made.
+  // This comes first, so that its samples are freed before the path is made.
   onset = stretch.measure_onset(record, settings, span)
   path = stretch.path(record, settings, span)
   line = polarization.estimate(path)

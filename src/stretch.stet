@@ -145,6 +145,7 @@ pub proof fn same_path(one: Record, other: Record, settings: Settings, span: Win
     identical(a, b)
   }
 
+  // A path is just one stretch.
   same_samples(one, other, settings, span.first, span.last + 1)
 }
 
