@@ -43,7 +43,6 @@
   they were read, unless they're whole counts.
 - On the map, the first motion disagrees with the line only if it puts the source on the other side
   from the line's lower end by more than the noise level.
-- If the incidence rounds to 90.0°, or there's no vertical first motion, neither candidate is chosen.
 - If the incidence rounds to 0.0°, or the window has no one main direction, the command refuses.
 - A filter runs as if the record's first sample had held forever before it. Ringing that has fallen
   below 1e-315 counts as none.
